@@ -1,0 +1,56 @@
+// Instants, which Go's time.Parse reads. This module refuses the texts that Go would misread.
+import time { Timestamp }
+import ./go_time { GoTime }
+
+const nanos_per_second = 1_000_000_000
+const max_fraction_digits = 9
+const digits = ascii_set("0123456789")
+const decimal_marks = ascii_set(".,")
+
+// RFC 3339 can write the years 0 to 9999.
+const first_nano = i128(-62_167_219_200) * nanos_per_second
+const last_nano = i128(253_402_300_800) * nanos_per_second - 1
+
+// The nanoseconds since 1970 in UTC. The offset isn't kept, so nothing can depend on it.
+pub type Instant = distinct i128 where first_nano <= i128(it) <= last_nano
+
+pub const end_of_time = Instant(last_nano)
+
+pub table Problem | message: Str {
+  malformed       | "isn't a valid time such as 2027-01-08T14:30:00+01:00"
+  no_offset       | "needs an offset, such as Z or +01:00"
+  bad_offset      | "has an offset of over 23 hours or 59 minutes"
+  too_precise     | "has more than 9 fractional digits"
+  out_of_range    | "is outside the years 0 to 9999 in UTC"
+}
+
+pub fn parse(text: Str) -> Instant {
+  unix = match GoTime.parse(text) {
+    :parsed(parsed) => parsed
+    :no_offset => fail Problem.no_offset
+    :malformed => fail Problem.malformed
+  }
+
+  if count_fraction_digits(text) > max_fraction_digits { fail Problem.too_precise }
+  if has_oversized_offset(text) { fail Problem.bad_offset }
+  Instant.of(i128(unix.seconds) * nanos_per_second + unix.nanos) else fail Problem.out_of_range
+}
+
+// Go takes a comma for a decimal point too, and drops the digits after the ninth without an error.
+fn count_fraction_digits(text: [u8]) -> Int {
+  mark = text.find_in(decimal_marks) else return 0
+  text.skip(mark + 1, digits) - (mark + 1)
+}
+
+// Go allows 24 hours and 60 minutes in an offset, which RFC 3339 doesn't.
+fn has_oversized_offset(text: [u8]) -> Bool {
+  text.last_items(6) is ['+' | '-', '2', '4', ..] | ['+' | '-', _, _, ':', '6', '0']
+}
+
+// Writes the instant in UTC, with no zeros at the end of its fraction.
+pub fn Instant.utc(self) -> Text {
+  seconds = Int(i128(self).floor_div(nanos_per_second))
+  nanos = Int(i128(self).floor_mod(nanos_per_second))
+  timestamp = Timestamp.from_stand_in((seconds, nanos)) else panic("an Instant fits a Timestamp")
+  timestamp.text()
+}

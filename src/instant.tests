@@ -1,0 +1,59 @@
+// These tests call the real Go library.
+import time
+
+test "an instant is written in UTC, to the nanosecond" {
+  expect parse("2027-01-08T14:30:00+01:00").utc() == "2027-01-08T13:30:00Z"
+  expect parse("2026-12-31T23:45:00.50-05:45").utc() == "2027-01-01T05:30:00.5Z"
+  expect parse("2027-01-08T14:30:00,123456789-00:00").utc() == "2027-01-08T14:30:00.123456789Z"
+  expect parse("1969-12-31T23:59:59.999999999Z") == Instant(-1)
+}
+
+test "a time with no offset is refused" {
+  expect parse(each("2027-01-08T14:30:00", "2027-01-08T14:30:00.25")) fails :no_offset
+}
+
+test "digits that Go would drop are refused" {
+  fraction = each("1234567891", "0000000000", "9".repeat(40))
+  text = "2027-01-08T14:30:00{each(".", ",")}{fraction}{each("Z", "+01:00")}"
+  expect GoTime.parse(text) is :parsed(_)
+  expect parse(text) fails :too_precise
+}
+
+test "offsets that only Go allows are refused" {
+  expect parse(
+    "2027-01-08T14:30:00{each("+24:00", "-24:00", "+01:60", "-00:60")}"
+  ) fails :bad_offset
+  expect parse("2027-01-08T23:59:00+23:59").utc() == "2027-01-08T00:00:00Z"
+}
+
+test "other texts are malformed" {
+  text = each(
+    "",
+    "2027-01-08",
+    "2027-02-29T00:00:00Z",
+    "2016-12-31T23:59:60Z",
+    "2027-01-08 14:30:00Z",
+    "2027-01-08T14:30:00 CET",
+    "2027-01-08T14:30:00+0100",
+    "2027-01-08T14:30:00+25:00",
+    "2027-01-08T14:30:00.Z",
+    "2027-01-08T14:30:00Z ",
+  )
+
+  expect parse(text) fails :malformed
+}
+
+test "the first and last instants are read, and an offset can't go past them" {
+  expect parse("0000-01-01T00:00:00Z").utc() == "0000-01-01T00:00:00Z"
+  expect parse("9999-12-31T23:59:59.999999999Z") == end_of_time
+  expect parse("0000-01-01T00:00:00+00:01") fails :out_of_range
+  expect parse("9999-12-31T23:59:59-00:01") fails :out_of_range
+}
+
+test "any offset gives the same instant" (nanos: Int, offset: time.Offset) {
+  expect parse(Timestamp.from_nanos(nanos).format_with_offset(offset)) == Instant(nanos)
+}
+
+test "an instant reads back from its text" (instant: Instant) {
+  expect parse(instant.utc()) == instant
+}
