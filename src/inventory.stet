@@ -1,0 +1,138 @@
+// The backup inventory, and how it's read from JSON.
+import json { Json }
+import ./instant { Instant }
+
+// A place in the change log, between two changes.
+pub type Position = Int where it >= 0
+pub type ByteCount = Int where it >= 0
+
+// Says that at this instant, the database had made exactly the changes before this position.
+pub data Mark { at: Instant, position: Position }
+
+// A restore took the parent back to the mark, and a new branch went on from there.
+pub data Fork { parent: Text, mark: Mark }
+pub data Branch { fork: Fork? }
+
+// A snapshot or a log, which finished when its branch was at `end`. A log holds the changes from
+// `start` to `end`. A snapshot was copied while those were made, so it's whole only up to `start`,
+// though it may hold any change before `end`.
+pub data Backup {
+  id: Text,
+  branch: Text,
+  start: Position,
+  end: Position,
+  finished_at: Instant,
+  bytes: ByteCount,
+}
+
+pub fn Backup.mark(self) -> Mark { Mark { at: @finished_at, position: @end } }
+
+pub data Inventory { branches: Map<Text, Branch>, snapshots: List<Backup>, logs: List<Backup> }
+
+pub data Invalid { message: Text }
+
+// The file's own shapes, in which a time is still text.
+data Listing is Json {
+  branches: List<BranchEntry>,
+  snapshots: List<BackupEntry>,
+  logs: List<BackupEntry>,
+}
+
+data BranchEntry { id: Text, fork: ForkEntry? }
+data ForkEntry { parent: Text, position: Position, restored_to: Text }
+
+data BackupEntry {
+  id: Text,
+  branch: Text,
+  start: Position,
+  end: Position,
+  finished_at: Text,
+  bytes: ByteCount,
+}
+
+// Unknown fields are refused, since a misspelled "fork" would cut a branch off from its history.
+pub fn Inventory.parse(source: [u8]) -> Inventory {
+  listing = json.decode_strict<Listing>(source) catch e { fail Invalid { message: "{e}" } }
+  branches = read_branches(listing.branches)
+  snapshots = read_backups("snapshots", listing.snapshots, branches)
+  logs = read_backups("logs", listing.logs, branches)
+
+  // With this, no plan's total can overflow.
+  if snapshots.sum(each => i128(each.bytes)) + logs.sum(each => i128(each.bytes))
+      > Int.max_value() {
+    fail Invalid { message: "the backups add up to more than {Int.max_value()} bytes" }
+  }
+
+  Inventory { branches, snapshots, logs }
+}
+
+// What's wrong with one field of an entry. The loop over the entries adds which entry it is.
+data BadField { name: Text, reason: Text }
+
+fn BadField.in_entry(self, list: Str, index: Int) -> Invalid {
+  Invalid { message: "{list}[{index}].{@name}: {@reason}" }
+}
+
+fn read_instant(name: Str, text: Str) -> Instant {
+  instant.parse(text) catch problem {
+    fail BadField { name, reason: "{json.quote(text)} {problem.message}" }
+  }
+}
+
+fn read_branches(entries: [BranchEntry]) -> Map<Text, Branch> {
+  ids = Set.of(entries.map(entry => entry.id))
+  var branches = Map<Text, Branch>()
+  for index, entry in entries {
+    {
+      if branches.has(entry.id) { fail BadField { name: "id", reason: "is listed twice" } }
+      branches[entry.id] = read_branch(entry, ids)
+    } catch field {
+      fail field.in_entry("branches", index)
+    }
+  }
+
+  branches
+}
+
+fn read_branch(entry: BranchEntry, ids: Set<Text>) -> Branch {
+  fork = entry.fork else return Branch { fork: none }
+  if not ids.has(fork.parent) {
+    fail BadField { name: "fork.parent", reason: "isn't a branch" }
+  }
+
+  at = read_instant("fork.restored_to", fork.restored_to)
+  Branch { fork: Fork { parent: fork.parent, mark: Mark { at, position: fork.position } } }
+}
+
+fn read_backups(list: Str, entries: [BackupEntry], branches: Map<Text, Branch>) -> List<Backup> {
+  var backups = List<Backup>(), seen = Set<(Text, Text)>()
+  for index, entry in entries {
+    {
+      if not seen.add((entry.branch, entry.id)) {
+        fail BadField { name: "id", reason: "is listed twice for its branch" }
+      }
+
+      backups.push(read_backup(entry, branches))
+    } catch field {
+      fail field.in_entry(list, index)
+    }
+  }
+
+  backups
+}
+
+fn read_backup(entry: BackupEntry, branches: Map<Text, Branch>) -> Backup {
+  BackupEntry { id, start, end, bytes, .. } = entry
+  branch = branches.get(entry.branch)
+    else fail BadField { name: "branch", reason: "isn't a branch" }
+
+  finished_at = read_instant("finished_at", entry.finished_at)
+  if end < start { fail BadField { name: "end", reason: "is before its start" } }
+  if branch.fork is some(fork) {
+    reason = "is before its branch's fork"
+    if start < fork.mark.position { fail BadField { name: "start", reason } }
+    if finished_at < fork.mark.at { fail BadField { name: "finished_at", reason } }
+  }
+
+  Backup { id, branch: entry.branch, start, end, finished_at, bytes }
+}

@@ -1,0 +1,74 @@
+const listing = """
+  \{"branches": [
+    \{"id": "retry", "fork":
+      \{"parent": "main", "position": 150, "restored_to": "1970-01-01T01:00:01+01:00"}},
+    \{"id": "main"}],
+  "snapshots": [\{"id": "s", "branch": "main", "start": 90, "end": 100,
+    "finished_at": "1970-01-01T00:00:00Z", "bytes": 5000}],
+  "logs": [\{"id": "a", "branch": "retry", "start": 160, "end": 200,
+    "finished_at": "1970-01-01T00:00:02Z", "bytes": 40}]}
+  """
+
+// Returns why the listing is refused once `from` is changed to `to`.
+fn refusal(from: Str, to: Str) -> Text {
+  _ = Inventory.parse(listing.replace(from, to)) catch invalid { return invalid.message }
+  "accepted"
+}
+
+test "an inventory is read, with a branch before its parent" {
+  inventory = Inventory.parse(listing)
+  fork = Fork { parent: "main", mark: Mark { at: 1_000_000_000, position: 150 } }
+  expect inventory.branches
+    == Map.of_pairs([("main", Branch { fork: none }), ("retry", Branch { fork })])
+  expect inventory.snapshots
+    == [Backup { id: "s", branch: "main", start: 90, end: 100, finished_at: 0, bytes: 5000 }]
+  expect inventory.logs.map(log => log.mark()) == [Mark { at: 2_000_000_000, position: 200 }]
+}
+
+test "a bad time is refused, with its place" {
+  expect refusal("02Z", "02")
+    == `logs[0].finished_at: "1970-01-01T00:00:02" needs an offset, such as Z or +01:00`
+  expect refusal("01+01:00", "01.0123456789Z")
+    == `branches[0].fork.restored_to: "1970-01-01T01:00:01.0123456789Z" has more than 9 `
+      + "fractional digits"
+}
+
+test "names have to be known and distinct" {
+  expect refusal(`"parent": "main"`, `"parent": "x"`) == "branches[0].fork.parent: isn't a branch"
+  expect refusal(`"branch": "main"`, `"branch": "x"`) == "snapshots[0].branch: isn't a branch"
+  expect refusal(`{"id": "main"}`, `{"id": "main"}, {"id": "main"}`)
+    == "branches[2].id: is listed twice"
+}
+
+test "an id may be used again only on another branch" {
+  another = `40}, {"id": "a", "start": 200, "end": 200, "finished_at": "1971-01-01T00:00:00Z",`
+  expect refusal("40}", another + `"bytes": 0, "branch": "main"}`) == "accepted"
+  expect refusal("40}", another + `"bytes": 0, "branch": "retry"}`)
+    == "logs[1].id: is listed twice for its branch"
+}
+
+test "a backup runs forward, from its branch's fork on" {
+  expect refusal("200", "159") == "logs[0].end: is before its start"
+  expect refusal("160", "149") == "logs[0].start: is before its branch's fork"
+  expect refusal("02Z", "00.9Z") == "logs[0].finished_at: is before its branch's fork"
+  expect refusal("160", "150") == "accepted" and refusal("02Z", "01Z") == "accepted"
+}
+
+test "a misspelled field or a negative number is refused" {
+  expect refusal(`"fork"`, `"forks"`).contains("forks")
+  expect refusal("5000", "-1").contains("snapshots[0].bytes")
+  expect refusal("90", "-1").contains("snapshots[0].start")
+}
+
+test "the sizes have to add up to a 64-bit number" {
+  expect refusal("5000", "{Int.max_value() - 40}") == "accepted"
+  expect refusal("5000", "{Int.max_value() - 39}")
+    == "the backups add up to more than 9223372036854775807 bytes"
+}
+
+test "a damaged inventory doesn't crash or hang the reader" (position: u16, new_byte: u8?) {
+  var source = copy listing.bytes
+  index = Int(position) % source.size
+  if new_byte is some(byte) { source[index] = byte } else { source.truncate(index) }
+  _ = Inventory.parse(source) catch _ {}
+}
