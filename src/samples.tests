@@ -1,0 +1,31 @@
+// Short ways to write an inventory in a test. Times are nanoseconds since 1970.
+import ./instant { Instant }
+import ./inventory { Backup, Branch, Fork, Inventory, Mark, Position }
+
+pub fn root(id: Str) -> (Text, Branch) { (id, Branch { fork: none }) }
+
+pub fn forked(id: Str, parent: Str, position: Position, at: Instant) -> (Text, Branch) {
+  (id, Branch { fork: Fork { parent, mark: Mark { at, position } } })
+}
+
+// The id is the branch, a slash and a name, as in "main/a".
+pub fn backup(id: Str, start: Position, end: Position, at: Instant, bytes: Size = 10) -> Backup {
+  Backup { id, branch: id.cut('/').0, start, end, finished_at: at, bytes }
+}
+
+// At 25, "main" was at 250. It ran on until 40, and was then restored to 25 as "retry".
+pub fn forked_inventory() -> Inventory {
+  Inventory {
+    branches: Map.of_pairs([root("main"), forked("retry", "main", 250, at: 25)]),
+    snapshots: [
+      backup("main/early", 90, 100, at: 10, bytes: 1000),
+      backup("main/straddling", 240, 260, at: 26, bytes: 500),
+    ],
+    logs: [
+      backup("main/a", 0, 200, at: 20),
+      backup("main/b", 200, 300, at: 30),
+      backup("main/c", 300, 400, at: 40),
+      backup("retry/d", 250, 350, at: 60, bytes: 70),
+    ],
+  }
+}
