@@ -1,8 +1,4 @@
-import ./samples { backup, forked, forked_inventory }
-
-fn history_of(inventory: Inventory, branch: Str) -> History {
-  History.of(inventory, lineage.find_cutoffs(inventory.branches, branch))
-}
+import ./samples { backup, forked, forked_inventory, history_of }
 
 fn History.span_texts(self) -> List<Text> {
   @spans.map(span => "{span.id} {span.start}-{span.end}")

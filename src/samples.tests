@@ -1,6 +1,8 @@
 // Short ways to write an inventory in a test. Times are nanoseconds since 1970.
+import ./history { History }
 import ./instant { Instant }
 import ./inventory { Backup, Branch, Fork, Inventory, Mark, Position }
+import ./lineage
 
 pub fn root(id: Str) -> (Text, Branch) { (id, Branch { fork: none }) }
 
@@ -28,4 +30,8 @@ pub fn forked_inventory() -> Inventory {
       backup("retry/d", 250, 350, at: 60, bytes: 70),
     ],
   }
+}
+
+pub fn history_of(inventory: Inventory, branch: Str) -> History {
+  History.of(inventory, lineage.find_cutoffs(inventory.branches, branch))
 }
