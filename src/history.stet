@@ -76,3 +76,8 @@ fn check_agreement(first: Mark, next: Mark) {
 pub fn History.position_covering(self, target: Instant) -> Position? {
   @marks.get(@marks.partition_point(mark => mark.at < target))?.position
 }
+
+// Returns the last instant for which the changes before this position are known to be enough.
+pub fn History.last_instant_covered(self, position: Position) -> Instant? {
+  @marks.get(@marks.partition_point(mark => mark.position <= position) - 1)?.at
+}
