@@ -1,10 +1,11 @@
 // The part of an inventory that belongs to one branch's history, with nothing that was abandoned.
+import json { Json }
 import ./instant { Instant }
 import ./inventory { Backup, ByteCount, Invalid, Inventory, Mark, Position }
 import ./lineage { Cutoffs }
 
 // Some of one log's changes. Using any of them means reading all of the log's bytes.
-pub data Span { id: Text, branch: Text, start: Position, end: Position, bytes: ByteCount }
+pub data Span is Json { id: Text, branch: Text, start: Position, end: Position, bytes: ByteCount }
 
 // The lists are sorted on keys that never tie, so the inventory's own order can't affect a plan.
 pub type History {

@@ -1,4 +1,5 @@
 // Chooses the snapshot and the logs that restore a history to an instant.
+import json { Json }
 import ./history { History, Span }
 import ./instant { Instant }
 import ./inventory { Backup, ByteCount, Position }
@@ -11,6 +12,8 @@ pub type Obstacle =
   | no_snapshot   // None of the history's snapshots had finished by the target.
   | not_archived  // The history stops before the target.
   | log_gap       // Logs are missing between every snapshot and the target.
+
+Obstacle is Json
 
 pub type Outcome = planned(Plan) | blocked(Obstacle)
 
