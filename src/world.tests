@@ -1,0 +1,172 @@
+// Plays out a database's life at random, keeping every change that was really made. Plans are then
+// carried out on those changes, and compared with a slow model that calls none of the planner.
+import random
+import ./instant { Instant }
+import ./inventory { Backup, Branch, Fork, Inventory, Mark }
+import ./nearest { Nearest }
+import ./plan { Plan }
+import ./samples { history_of }
+
+// No two changes are made at once, so a change is known by its instant. Each branch's list begins
+// with the changes that it kept from its ancestors.
+type World { inventory: Inventory, changes: Map<Text, List<Instant>>, now: Instant }
+
+fn World.play(seed: u64, events: Int) -> World {
+  var rng = random.new(seed), branch = "b0"
+  var world = World {
+    inventory: Inventory { branches: Map.of_pairs([samples.root("b0")]), snapshots: [], logs: [] },
+    changes: Map.of_pairs([("b0", List<Instant>())]),
+    now: 0,
+  }
+
+  for _ in 0..events {
+    world.now = Instant(i128(world.now) + 2)
+    match rng.below(20) {
+      0..=6 => world.changes[branch].push(world.now)
+      7..=13 => world.inventory.logs.push(world.back_up(branch, rng.below(5), rng.below(6)))
+      14..=16 => world.inventory.snapshots.push(world.back_up(branch, rng.below(2), rng.below(12)))
+      17 | 18 => branch = world.restore(branch, max(i128(world.now) - rng.below(24), 0))
+      else => branch = "b{rng.below(world.changes.size)}"
+    }
+  }
+
+  world
+}
+
+fn World.back_up(self, branch: Str, length: Int, bytes: Int) -> Backup {
+  end = @changes[branch].size
+  first_own = @inventory.branches[branch].fork?.mark.position else 0
+  start = max(end - length, first_own)
+  Backup { id: "{i128(@now)}", branch, start, end, finished_at: @now, bytes }
+}
+
+fn World.restore(edit self, parent: Str, to: i128) -> Text {
+  id = "b{@changes.size}"
+  kept = @state_at(parent, Instant(to))
+  mark = Mark { at: Instant(to), position: kept.size }
+  @inventory.branches[id] = Branch { fork: Fork { parent, mark } }
+  @changes[id] = kept
+  id
+}
+
+fn World.state_at(self, branch: Str, target: Instant) -> List<Instant> {
+  @changes[branch].filter(change => change <= target)
+}
+
+// Does what an operator would, and returns the restored database's changes.
+fn World.carry_out(self, plan: Plan, target: Instant) -> List<Instant> {
+  expect @inventory.snapshots.has(plan.snapshot) and plan.snapshot.finished_at <= target
+  var restored = copy @changes[plan.snapshot.branch][..plan.snapshot.start]
+  var replayed = plan.snapshot.start, bytes = plan.snapshot.bytes
+  for step in plan.steps {
+    log = @inventory.logs.first_where(each => each.id == step.id) else panic("an unlisted log")
+    expect step.start == replayed and log.start <= step.start < step.end <= log.end
+    restored.append(@changes[log.branch][step.start..step.end].filter(change => change <= target))
+    replayed = step.end
+    bytes += log.bytes
+  }
+
+  expect bytes == plan.bytes
+  expect restored.size >= plan.snapshot.end
+  expect restored[..plan.snapshot.end] == @changes[plan.snapshot.branch][..plan.snapshot.end]
+  restored
+}
+
+// Whether a branch's past, up to this instant, is also the chosen branch's.
+fn World.shares_past(self, chosen: Str, branch: Str, until: Instant) -> Bool {
+  if branch == chosen { return true }
+  fork = @inventory.branches[chosen].fork else return false
+  until <= fork.mark.at and @shares_past(fork.parent, branch, until)
+}
+
+// The first instant, from the target on, at which the inventory says where the chosen branch was.
+fn World.next_known_instant(self, chosen: Str, target: Instant) -> Instant? {
+  backups = @inventory.snapshots + @inventory.logs
+  known = backups.map(backup => (backup.branch, backup.finished_at))
+    + @inventory.branches.filter_map((id, branch) => (id, (try branch.fork).mark.at))
+
+  known
+    .filter(((id, at)) => at >= target and @shares_past(chosen, id, at))
+    .map(pair => pair.1)
+    .min()
+}
+
+// Whether a backup's branch has the same first `count` changes as these.
+fn World.agrees(self, backup: Backup, needed: [Instant], count: Int) -> Bool {
+  count <= needed.size and @changes[backup.branch][..count] == needed[..count]
+}
+
+fn World.fewest_bytes(self, chosen: Str, target: Instant) -> Int? {
+  needed = @state_at(chosen, try @next_known_instant(chosen, target))
+
+  // The fewest bytes that bring a database to each number of the needed changes.
+  var fewest = List<Int?>()
+  for count in 0..=needed.size {
+    from_snapshots = @inventory.snapshots
+      .filter(snapshot => {
+        snapshot.start == count
+          and snapshot.finished_at <= target
+          and @shares_past(chosen, snapshot.branch, 0)
+          and @agrees(snapshot, needed, snapshot.end)
+      })
+      .map(snapshot => Int(snapshot.bytes))
+
+    from_logs = @inventory.logs
+      .filter(log => log.start < count <= log.end and @agrees(log, needed, count))
+      .flat_map(log => fewest[log.start..count].filter_map(bytes => log.bytes + try bytes))
+
+    fewest.push((from_snapshots + from_logs).min())
+  }
+
+  fewest[needed.size]
+}
+
+// Checks every instant of one branch, and returns the kinds of answer that came up.
+fn World.check_branch(self, branch: Str) -> List<Text> {
+  history = history_of(@inventory, branch)
+  backward = Inventory {
+    branches: Map.of_pairs(@inventory.branches.map((id, each) => (id, each)).reversed()),
+    snapshots: @inventory.snapshots.reversed(),
+    logs: @inventory.logs.reversed(),
+  }
+
+  backward_history = history_of(backward, branch)
+  instants = List.filled_by(Int(i128(@now)) + 2, n => Instant(n))
+  recoverable = instants.filter(at => @fewest_bytes(branch, at) is not none)
+  instants.map(target => {
+    outcome = plan.find(history, target)
+    expect plan.find(backward_history, target) == outcome
+    match outcome {
+      :planned(found) => {
+        expect @carry_out(found, target) == @state_at(branch, target)
+        expect found.bytes == @fewest_bytes(branch, target)
+        "{Set.of(found.steps.map(step => step.branch)).size} branches"
+      }
+      :blocked(obstacle) => {
+        expect not recoverable.has(target)
+        expect nearest.find(history, target) == Nearest {
+          before: recoverable.filter(at => at < target).max(),
+          after: recoverable.filter(at => at > target).min(),
+        }
+
+        Text(obstacle.name)
+      }
+    }
+  })
+}
+
+fn World.check(self) -> List<Text> { @changes.keys().flat_map(branch => @check_branch(branch)) }
+
+type EventCount = Int where 0 <= it <= 40
+
+test "every answer is right, in any world" (seed: u64, events: EventCount) {
+  _ = World.play(seed, events).check()
+}
+
+test "the worlds reach every kind of answer" {
+  var kinds = Set<Text>()
+  for seed in 0..100 { kinds.extend(World.play(u64(seed), 40).check()) }
+  expect kinds.has_all(Set.of([
+    "0 branches", "3 branches", "no_snapshot", "not_archived", "log_gap",
+  ]))
+}
