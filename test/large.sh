@@ -1,0 +1,43 @@
+#!/bin/sh
+# Plans through a long history: a log each minute and a bundle each hour, with a restore each day.
+set -eu
+
+days=${1:-336}
+
+# To keep the calendar simple, a month has 28 days.
+awk -v days="$days" '
+  function time(minute,  day) {
+    day = int(minute / 1440)
+    return sprintf("%d-%02d-%02dT%02d:%02d:00+01:00",
+      2001 + int(day / 336), int(day / 28) % 12 + 1, day % 28 + 1, int(minute / 60) % 24, minute % 60)
+  }
+  function backup(id, day, start, end, bytes) {
+    return sprintf("{\"id\":\"%s\",\"branch\":\"b%d\",\"start\":%d,\"end\":%d,\"finished_at\":\"%s\",\"bytes\":%d}",
+      id, day, start, end, time(end), bytes)
+  }
+  BEGIN {
+    print "{\"branches\":[{\"id\":\"b0\"}"
+    for (day = 1; day < days; day++)
+      printf ",{\"id\":\"b%d\",\"fork\":{\"parent\":\"b%d\",\"position\":%d,\"restored_to\":\"%s\"}}\n",
+        day, day - 1, day * 1440, time(day * 1440)
+    print "],\"snapshots\":[" backup("first", 0, 0, 0, 1000) "],\"logs\":["
+    for (minute = 0; minute < days * 1440; minute++) {
+      day = int(minute / 1440)
+      print (minute ? "," : "") backup("m" minute, day, minute, minute + 1, 10)
+
+      # Every other bundle is cheaper than the 600 bytes of its parts.
+      if (minute % 60 == 0)
+        print "," backup("h" minute, day, minute, minute + 60, minute % 120 ? 601 : 500)
+    }
+    print "]}"
+  }' > inventory
+
+branch=b$((days - 1))
+code=0
+"$PROGRAM" inventory --branch "$branch" --target 2100-01-01T00:00:00Z > out || code=$?
+test "$code" = 1
+last=$(sed -n 's/.*"nearest_before": "\(.*\)".*/\1/p' out)
+
+"$PROGRAM" inventory --branch "$branch" --target "$last" > out
+grep -q "\"total_bytes\": $((1000 + days * 12 * (500 + 600)))," out
+test "$(grep -c '"end"' out)" = $((days * 12 * 61))
