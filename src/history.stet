@@ -11,10 +11,57 @@ pub data Span is Json { id: Text, branch: Text, start: Position, end: Position, 
 pub type History {
   pub readonly snapshots: List<Backup>,  // by when they finished
   pub readonly spans: List<Span>,        // by their starts
-  marks: List<Mark>,                     // by time, and so by position too
+  pub readonly marks: List<Mark>,        // by time, and so by position too
+}
+  claim every i in 1..@spans.size { @spans[i - 1].start <= @spans[i].start }
+  claim every i in 1..@marks.size {
+    @marks[i - 1].at <= @marks[i].at and @marks[i - 1].position <= @marks[i].position
+  }
+
+// Whether none of the branch's changes before this position was abandoned.
+pub spec fn keeps(cutoffs: Cutoffs, branch: Str, position: Int) -> Bool {
+  cutoffs.get(branch) is some(cutoff) and position <= cutoff.position
+}
+
+// Whether the span is all that's kept of the log.
+pub spec fn is_kept_part(span: Span, log: Backup, cutoffs: Cutoffs) -> Bool {
+  span.id == log.id
+    and span.branch == log.branch
+    and span.bytes == log.bytes
+    and span.start == log.start
+    and cutoffs.get(log.branch) is some(cutoff)
+    and span.end == min(log.end, cutoff.position)
 }
 
 pub fn History.of(inventory: Inventory, cutoffs: Cutoffs) -> History {
+  // It has nothing that was abandoned.
+  claim if succeeds {
+    every snapshot in result.snapshots {
+      inventory.snapshots.has(snapshot) and keeps(cutoffs, snapshot.branch, snapshot.end)
+    }
+  }
+
+  claim if succeeds {
+    every span in result.spans {
+      any log in inventory.logs { is_kept_part(span, log, cutoffs) }
+    }
+  }
+
+  // It has everything else.
+  claim if succeeds {
+    every snapshot in inventory.snapshots {
+      if keeps(cutoffs, snapshot.branch, snapshot.end) { result.snapshots.has(snapshot) }
+    }
+  }
+
+  claim if succeeds {
+    every log in inventory.logs {
+      if log.start < log.end and keeps(cutoffs, log.branch, log.start + 1) {
+        any span in result.spans { is_kept_part(span, log, cutoffs) }
+      }
+    }
+  }
+
   var snapshots = inventory.snapshots.filter(snapshot => is_whole_kept(snapshot, cutoffs))
   snapshots.sort_by(snapshot => (snapshot.finished_at, snapshot.branch[..], snapshot.id[..]))
 
@@ -75,6 +122,14 @@ fn check_agreement(first: Mark, next: Mark) {
 // Returns the first position that's known to come after every change made by the target. There's
 // none if the inventory stops before the target.
 pub fn History.position_covering(self, target: Instant) -> Position? {
+  claim if result is some(position) {
+    any mark in @marks { mark.at >= target and mark.position == position }
+  }
+
+  claim every mark in @marks {
+    if mark.at >= target { result is some(position) and position <= mark.position }
+  }
+
   @marks.get(@marks.partition_point(mark => mark.at < target))?.position
 }
 
