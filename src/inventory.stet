@@ -23,7 +23,7 @@ pub data Backup {
   end: Position,
   finished_at: Instant,
   bytes: ByteCount,
-}
+} where start <= end
 
 pub fn Backup.mark(self) -> Mark { Mark { at: @finished_at, position: @end } }
 

@@ -3,7 +3,7 @@ import json { Json }
 import ./history { History, Span }
 import ./instant { Instant }
 import ./inventory { Backup, ByteCount, Position }
-import ./routes { Routes }
+import ./routes { Routes, bytes_read, is_chain, replays_each_once }
 
 // Restore the snapshot, and replay the steps in order until the first change after the target.
 pub data Plan { snapshot: Backup, steps: List<Span>, bytes: ByteCount }
@@ -17,7 +17,37 @@ Obstacle is Json
 
 pub type Outcome = planned(Plan) | blocked(Obstacle)
 
+// Whether the history's own snapshot and logs bring the database to the target, with no gap.
+pub spec fn is_sound(snapshot: Backup, steps: [Span], history: History, target: Instant) -> Bool {
+  history.snapshots.has(snapshot)
+    and snapshot.finished_at <= target
+    and history.position_covering(target) is some(goal)
+    and snapshot.end <= goal
+    and is_chain(steps, history.spans, snapshot.start, goal)
+}
+
 pub fn find(history: History, target: Instant) -> Outcome {
+  claim if result is :planned(plan) {
+    is_sound(plan.snapshot, plan.steps, history, target)
+      and plan.bytes == plan.snapshot.bytes + bytes_read(plan.steps)
+  }
+
+  // No change between the snapshot and the target's position is lost, or replayed twice.
+  claim if result is :planned(plan) and history.position_covering(target) is some(goal) {
+    every change in plan.snapshot.start..goal {
+      plan.steps.count(step => step.start <= change < step.end) == 1
+    }
+  }
+
+  // If there's any sound plan, one is found, and it reads no more.
+  claim every snapshot in history.snapshots {
+    every steps: List<Span> {
+      if is_sound(snapshot, steps, history, target) {
+        result is :planned(plan) and plan.bytes <= snapshot.bytes + bytes_read(steps)
+      }
+    }
+  }
+
   if not history.snapshots.any(snapshot => snapshot.finished_at <= target) {
     return :blocked(:no_snapshot)
   }
@@ -28,6 +58,7 @@ pub fn find(history: History, target: Instant) -> Outcome {
     cheapest_start(history.snapshots, routes, target, goal) else return :blocked(:log_gap)
 
   steps = routes.steps_from(snapshot.start) else panic("a start that has a price has a route")
+  proof replays_each_once(steps, history.spans, snapshot.start, goal)
   :planned(Plan { snapshot, steps, bytes })
 }
 
@@ -43,6 +74,19 @@ fn cheapest_start(
   target: Instant,
   goal: Position,
 ) -> (Backup, ByteCount)? {
+  claim if result is some((chosen, bytes)) {
+    snapshots.has(chosen)
+      and can_start_from(chosen, target, goal)
+      and routes.bytes_from(chosen.start) == bytes - chosen.bytes
+  }
+
+  claim every snapshot in snapshots {
+    if can_start_from(snapshot, target, goal)
+        and routes.bytes_from(snapshot.start) is some(log_bytes) {
+      result is some((_, bytes)) and bytes <= snapshot.bytes + log_bytes
+    }
+  }
+
   var best: (Backup, ByteCount)? = none
   for snapshot in snapshots {
     if not can_start_from(snapshot, target, goal) { continue }

@@ -47,3 +47,14 @@ proof fn no_chain_is_cheaper(routes: [Route], spans: [Span], steps: [Span], star
     no_chain_is_cheaper(routes, spans, steps[1..], steps[0].end, goal)
   }
 }
+
+pub proof fn replays_each_once(steps: [Span], spans: [Span], start: Int, goal: Int) {
+  require is_chain(steps, spans, start, goal)
+  claim start <= goal
+  claim every change: Int {
+    steps.count(step => step.start <= change < step.end)
+      == if start <= change < goal { 1 } else { 0 }
+  }
+
+  if steps.size > 0 { replays_each_once(steps[1..], spans, steps[0].end, goal) }
+}
