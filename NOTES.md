@@ -20,3 +20,16 @@ SPEC.md is a brief, so these were decided without the owner.
    be misread is refused.
 5. If my instant can be restored, I get a plan, and no other plan reads fewer bytes.
 6. If it can't, the instants that I'm offered can be restored, and none that can is nearer.
+
+## Other rules
+- A log counts for all of its bytes, however little of it is replayed.
+- Of equally cheap plans, the one whose snapshot finished last wins. The inventory's order never decides.
+- An instant after the last one that the history records is refused, even if the database was idle.
+- A snapshot on a child or a sibling of the chosen branch is never used, even if it's the same data.
+- A restore may go back to before its parent's own fork. It then keeps none of the parent's changes.
+- A backup that starts or finishes before its own branch's fork is refused.
+- Unknown fields, unknown branches, and an id that's repeated among the branches, or among one
+  branch's logs or its snapshots, are refused. So is a circle of forks, if the chosen branch leads into it.
+- Positions and sizes are from 0 to 2^63 - 1, and all the sizes together have to fit in that too.
+- As in Go, a time may have a comma before its fraction or a one-digit hour, but no leap second.
+  Unlike in Go, an offset is at most 23:59, and the instant has to be in the years 0 to 9999 in UTC.

@@ -6,6 +6,7 @@ test "an instant is written in UTC, to the nanosecond" {
   expect parse("2026-12-31T23:45:00.50-05:45").utc() == "2027-01-01T05:30:00.5Z"
   expect parse("2027-01-08T14:30:00,123456789-00:00").utc() == "2027-01-08T14:30:00.123456789Z"
   expect parse("1969-12-31T23:59:59.999999999Z") == Instant(-1)
+  expect parse("2027-01-08T4:30:00Z").utc() == "2027-01-08T04:30:00Z"
 }
 
 test "a time with no offset is refused" {
