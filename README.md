@@ -49,8 +49,8 @@ These hold for the inventory as it was read, whenever the planner returns an ans
 - A plan's snapshot and logs are in the inventory, belong to the chosen branch or an ancestor, and
   hold or replay nothing past any fork on the way to that branch.
 - A plan's logs join with no gap or overlap, and replay each change exactly once, from the snapshot's
-  start to the first position that the history records at or after the target. Gathering those
-  records of positions and times is only tested.
+  start to the first position that the history records at or after the target. That's never short of
+  the snapshot's end. Gathering those records of positions and times is only tested.
 - If any snapshot and logs can do that, a plan is found. Its total is right, and none reads fewer bytes.
 
 ## What's only tested

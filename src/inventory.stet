@@ -52,7 +52,10 @@ data BackupEntry {
 
 // Unknown fields are refused, since a misspelled "fork" would cut a branch off from its history.
 pub fn Inventory.parse(source: [u8]) -> Inventory {
-  listing = json.decode_strict<Listing>(source) catch e { fail Invalid { message: "{e}" } }
+  listing = json.decode_strict<Listing>(source) catch e {
+    fail Invalid { message: "the inventory: {e}" }
+  }
+
   branches = read_branches(listing.branches)
   snapshots = read_backups("snapshots", listing.snapshots, branches)
   logs = read_backups("logs", listing.logs, branches)

@@ -54,6 +54,11 @@ test "a backup runs forward, from its branch's fork on" {
   expect refusal("160", "150") == "accepted" and refusal("02Z", "01Z") == "accepted"
 }
 
+test "a file that isn't JSON is named as the inventory" {
+  expect refusal(listing, "") == "the inventory: must be JSON, but is empty"
+  expect refusal(listing, `{"branches": [`) == "the inventory: must be JSON, but ends too soon"
+}
+
 test "a misspelled field or a negative number is refused" {
   expect refusal(`"fork"`, `"forks"`).contains("forks")
   expect refusal("5000", "-1").contains("snapshots[0].bytes")
