@@ -1,6 +1,8 @@
 // Follows a branch back through earlier restores, to find how much of each ancestor it kept.
+part proofs/lineage
+
 import json
-import ./instant
+import ./instant { Instant }
 import ./inventory { Branch, Invalid, Mark }
 
 // For the chosen branch and each of its ancestors, the mark after which its changes were abandoned.
@@ -8,6 +10,49 @@ pub type Cutoffs = Map<Text, Mark>
 
 // The chosen branch keeps all of its own changes.
 pub const no_cutoff = Mark { at: instant.end_of_time, position: Int.max_value() }
+
+// These three say what a branch inherited from the forks alone, and know nothing of cutoffs. Each
+// looks at `generations` branches at most, so that it ends even in a circle of forks.
+
+// Whether the branch and its ancestors are all listed, back to one that no restore made.
+pub spec fn has_root(branches: Map<Text, Branch>, id: Str, generations: Int) -> Bool {
+  if generations <= 0 { return false }
+  branch = branches.get(id) else return false
+  fork = branch.fork else return true
+  has_root(branches, fork.parent, generations - 1)
+}
+
+// Whether `id` is the heir or an ancestor, and no restore in between went to before the position.
+pub spec fn inherits_position(
+  branches: Map<Text, Branch>,
+  heir: Str,
+  id: Str,
+  position: Int,
+  generations: Int,
+) -> Bool {
+  if generations <= 0 { return false }
+  if id == heir { return true }
+  branches.get(heir) is some(branch)
+    and branch.fork is some(fork)
+    and position <= fork.mark.position
+    and inherits_position(branches, fork.parent, id, position, generations - 1)
+}
+
+// Whether `id` is the heir or an ancestor, and no restore in between went to before the instant.
+pub spec fn inherits_instant(
+  branches: Map<Text, Branch>,
+  heir: Str,
+  id: Str,
+  at: Instant,
+  generations: Int,
+) -> Bool {
+  if generations <= 0 { return false }
+  if id == heir { return true }
+  branches.get(heir) is some(branch)
+    and branch.fork is some(fork)
+    and at <= fork.mark.at
+    and inherits_instant(branches, fork.parent, id, at, generations - 1)
+}
 
 // Whether each entry after the first is the parent of the one before, cut at the earliest fork yet.
 spec fn is_ancestry(entries: [MapEntry<Text, Mark>], branches: Map<Text, Branch>) -> Bool {
@@ -29,16 +74,22 @@ spec fn is_parent(
     and cutoff.at == min(child.value.at, fork.mark.at)
 }
 
+// Whether the cutoffs run from one branch, parent by parent, to a branch that has none.
+pub spec fn is_lineage(cutoffs: Cutoffs, branches: Map<Text, Branch>) -> Bool {
+  entries = cutoffs.entry_list()
+  entries.size > 0
+    and entries[0].value == no_cutoff
+    and is_ancestry(entries, branches)
+    and branches.get(entries[entries.size - 1].key) == Branch { fork: none }
+}
+
+pub spec fn is_lineage_of(cutoffs: Cutoffs, branches: Map<Text, Branch>, chosen: Str) -> Bool {
+  is_lineage(cutoffs, branches) and cutoffs.entry_list()[0].key == chosen
+}
+
 pub fn find_cutoffs(branches: Map<Text, Branch>, chosen: Str) -> Cutoffs {
-  // The result runs from the chosen branch, parent by parent, to a branch that has none.
-  claim if succeeds {
-    entries = result.entry_list()
-    entries.size > 0
-      and entries[0].key == chosen
-      and entries[0].value == no_cutoff
-      and is_ancestry(entries, branches)
-      and branches.get(entries[entries.size - 1].key) == Branch { fork: none }
-  }
+  claim succeeds == has_root(branches, chosen, branches.size)
+  claim if succeeds { is_lineage_of(result, branches, chosen) }
 
   // No ancestor is kept past any restore that lies between it and the chosen branch.
   claim if succeeds {
@@ -55,6 +106,9 @@ pub fn find_cutoffs(branches: Map<Text, Branch>, chosen: Str) -> Cutoffs {
   var cutoffs = Map<Text, Mark>(), id = Text(chosen), cutoff = no_cutoff
   loop {
     invariant is_ancestry(cutoffs.entry_list(), branches)
+    invariant every listed, _ in cutoffs { branches.has(listed) }
+    invariant has_root(branches, chosen, branches.size)
+      == has_root(branches, id, branches.size - cutoffs.size)
     invariant if cutoffs.size == 0 {
       id == chosen and cutoff == no_cutoff
     } else {
@@ -66,10 +120,12 @@ pub fn find_cutoffs(branches: Map<Text, Branch>, chosen: Str) -> Cutoffs {
 
     branch = branches.get(id) else fail Invalid { message: "there's no branch {json.quote(id)}" }
     if cutoffs.has(id) {
+      proof circle_has_no_root(cutoffs, branches, id, branches.size - cutoffs.size)
       fail Invalid { message: "branch {json.quote(id)} is its own ancestor" }
     }
 
     cutoffs[id] = cutoff
+    proof no_more_than_the_branches(cutoffs, branches)
 
     fork = branch.fork else return cutoffs
     id = fork.parent

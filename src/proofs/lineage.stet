@@ -1,0 +1,82 @@
+// Why the cutoffs let through just what the chosen branch inherited.
+part of lineage
+
+pub proof fn cutoffs_are_exact(
+  cutoffs: Cutoffs,
+  branches: Map<Text, Branch>,
+  chosen: Str,
+  id: Str,
+  position: Int,
+  at: Instant,
+) {
+  require is_lineage_of(cutoffs, branches, chosen)
+  claim inherits_position(branches, chosen, id, position, branches.size)
+    == (id == chosen or (cutoffs.get(id) is some(cutoff) and position <= cutoff.position))
+  claim inherits_instant(branches, chosen, id, at, branches.size)
+    == (cutoffs.get(id) is some(cutoff) and at <= cutoff.at)
+
+  entries = cutoffs.entry_list()
+  prove every i in 0..entries.size { branches.has(entries[i].key) } by {
+    if i + 1 < entries.size {
+      prove is_parent(entries[i + 1].key, entries[i + 1].value, entries[i], branches)
+    }
+  }
+
+  no_more_than_the_branches(cutoffs, branches)
+  exact_from(cutoffs, branches, 0, id, position, at)
+}
+
+// The same, of the ancestors from this generation back.
+proof fn exact_from(
+  cutoffs: Cutoffs,
+  branches: Map<Text, Branch>,
+  generation: Int,
+  id: Str,
+  position: Int,
+  at: Instant,
+) {
+  require is_lineage(cutoffs, branches), 0 <= generation < cutoffs.size <= branches.size
+  decreases cutoffs.size - generation
+
+  spec entries = cutoffs.entry_list()
+  spec heir = entries[generation]
+  claim (position <= heir.value.position
+      and inherits_position(branches, heir.key, id, position, branches.size - generation))
+    == any i in generation..entries.size {
+      entries[i].key == id and position <= entries[i].value.position
+    }
+
+  claim (at <= heir.value.at
+      and inherits_instant(branches, heir.key, id, at, branches.size - generation))
+    == any i in generation..entries.size { entries[i].key == id and at <= entries[i].value.at }
+
+  if generation + 1 < entries.size {
+    prove is_parent(entries[generation + 1].key, entries[generation + 1].value, heir, branches)
+    exact_from(cutoffs, branches, generation + 1, id, position, at)
+  }
+}
+
+proof fn no_more_than_the_branches(cutoffs: Cutoffs, branches: Map<Text, Branch>) {
+  require every id, _ in cutoffs { branches.has(id) }
+  claim cutoffs.size <= branches.size
+
+  pigeonhole(cutoffs.entry_list(), entry => entry.key, branches.keys())
+}
+
+proof fn circle_has_no_root(
+  cutoffs: Cutoffs,
+  branches: Map<Text, Branch>,
+  id: Str,
+  generations: Int,
+) {
+  require cutoffs.has(id)
+  require every child, _ in cutoffs {
+    branches.get(child) is some(branch) and branch.fork is some(fork) and cutoffs.has(fork.parent)
+  }
+
+  claim not has_root(branches, id, generations)
+
+  if generations > 0 and branches.get(id) is some(branch) and branch.fork is some(fork) {
+    circle_has_no_root(cutoffs, branches, fork.parent, generations - 1)
+  }
+}
