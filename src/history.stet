@@ -1,8 +1,12 @@
 // The part of an inventory that belongs to one branch's history, with nothing that was abandoned.
+part proofs/history
+
 import json { Json }
 import ./instant { Instant }
-import ./inventory { Backup, ByteCount, Invalid, Inventory, Mark, Position }
-import ./lineage { Cutoffs }
+import ./inventory {
+  Backup, Branch, ByteCount, Invalid, Inventory, Mark, Position, has_backup_at, has_fork_at,
+}
+import ./lineage { Cutoffs, is_lineage }
 
 // Some of one log's changes. Using any of them means reading all of the log's bytes.
 pub data Span is Json { id: Text, branch: Text, start: Position, end: Position, bytes: ByteCount }
@@ -14,13 +18,28 @@ pub type History {
   pub readonly marks: List<Mark>,        // by time, and so by position too
 }
   claim every i in 1..@spans.size { @spans[i - 1].start <= @spans[i].start }
-  claim every i in 1..@marks.size {
-    @marks[i - 1].at <= @marks[i].at and @marks[i - 1].position <= @marks[i].position
+  claim are_in_order(@marks)
+
+// Whether the marks are in order of time, never go backward, and have one position for an instant.
+pub spec fn are_in_order(marks: [Mark]) -> Bool {
+  every i in 0..marks.size {
+    every j in i..marks.size {
+      marks[i].at <= marks[j].at and agree(marks[i], marks[j]) and agree(marks[j], marks[i])
+    }
   }
+}
+
+pub spec fn agree(first: Mark, second: Mark) -> Bool {
+  first.at > second.at or first.position <= second.position
+}
 
 // Whether none of the branch's changes before this position was abandoned.
 pub spec fn keeps(cutoffs: Cutoffs, branch: Str, position: Int) -> Bool {
   cutoffs.get(branch) is some(cutoff) and position <= cutoff.position
+}
+
+pub spec fn keeps_instant(cutoffs: Cutoffs, branch: Str, at: Instant) -> Bool {
+  cutoffs.get(branch) is some(cutoff) and at <= cutoff.at
 }
 
 // Whether the span is all that's kept of the log.
@@ -33,42 +52,100 @@ pub spec fn is_kept_part(span: Span, log: Backup, cutoffs: Cutoffs) -> Bool {
     and span.end == min(log.end, cutoff.position)
 }
 
-pub fn History.of(inventory: Inventory, cutoffs: Cutoffs) -> History {
-  // It has nothing that was abandoned.
-  claim if succeeds {
-    every snapshot in result.snapshots {
-      inventory.snapshots.has(snapshot) and keeps(cutoffs, snapshot.branch, snapshot.end)
+// Whether these are all of the snapshots that were kept, and none that was abandoned.
+pub spec fn are_kept_snapshots(
+  snapshots: [Backup],
+  inventory: Inventory,
+  cutoffs: Cutoffs,
+) -> Bool {
+  (every snapshot in snapshots {
+    inventory.snapshots.has(snapshot) and keeps(cutoffs, snapshot.branch, snapshot.end)
+  })
+    and every snapshot in inventory.snapshots {
+      if keeps(cutoffs, snapshot.branch, snapshot.end) { snapshots.has(snapshot) }
     }
-  }
+}
 
-  claim if succeeds {
-    every span in result.spans {
-      any log in inventory.logs { is_kept_part(span, log, cutoffs) }
-    }
-  }
-
-  // It has everything else.
-  claim if succeeds {
-    every snapshot in inventory.snapshots {
-      if keeps(cutoffs, snapshot.branch, snapshot.end) { result.snapshots.has(snapshot) }
-    }
-  }
-
-  claim if succeeds {
-    every log in inventory.logs {
+// Whether these are all of the logged changes that were kept, and none that was abandoned.
+pub spec fn are_kept_spans(spans: [Span], inventory: Inventory, cutoffs: Cutoffs) -> Bool {
+  (every span in spans {
+    any log in inventory.logs { is_kept_part(span, log, cutoffs) }
+  })
+    and every log in inventory.logs {
       if log.start < log.end and keeps(cutoffs, log.branch, log.start + 1) {
-        any span in result.spans { is_kept_part(span, log, cutoffs) }
+        any span in spans { is_kept_part(span, log, cutoffs) }
+      }
+    }
+}
+
+// Whether these are all of the marks from before the cutoffs' instants, and none is past a cutoff
+// in time or in position.
+pub spec fn are_kept_marks(marks: [Mark], inventory: Inventory, cutoffs: Cutoffs) -> Bool {
+  (every mark in marks {
+    any branch: Text {
+      inventory.records(branch, mark)
+        and keeps_instant(cutoffs, branch, mark.at)
+        and keeps(cutoffs, branch, mark.position)
+    }
+  })
+    and every branch: Text {
+      every mark: Mark {
+        if inventory.records(branch, mark) and keeps_instant(cutoffs, branch, mark.at) {
+          marks.has(mark)
+        }
+      }
+    }
+}
+
+// Whether the mark is before its branch's cutoff by either its instant or its next change.
+pub spec fn bears_on(inventory: Inventory, cutoffs: Cutoffs, mark: Mark) -> Bool {
+  any branch: Text {
+    inventory.records(branch, mark)
+      and (keeps_instant(cutoffs, branch, mark.at) or keeps(cutoffs, branch, mark.position + 1))
+  }
+}
+
+pub spec fn is_consistent(inventory: Inventory, cutoffs: Cutoffs) -> Bool {
+  every first: Mark {
+    every second: Mark {
+      if bears_on(inventory, cutoffs, first) and bears_on(inventory, cutoffs, second) {
+        agree(first, second)
       }
     }
   }
+}
+
+pub fn History.of(inventory: Inventory, cutoffs: Cutoffs) -> History {
+  proved require is_lineage(cutoffs, inventory.branches)
+  claim succeeds == is_consistent(inventory, cutoffs)
+  claim if succeeds {
+    are_kept_snapshots(result.snapshots, inventory, cutoffs)
+      and are_kept_spans(result.spans, inventory, cutoffs)
+      and are_kept_marks(result.marks, inventory, cutoffs)
+  }
+
+  snapshots = kept_snapshots(inventory, cutoffs)
+  spans = kept_spans(inventory, cutoffs)
+  marks = kept_marks(inventory, cutoffs)
+  proof nothing_abandoned_is_marked(marks, inventory, cutoffs)
+  History { snapshots, spans, marks }
+}
+
+fn kept_snapshots(inventory: Inventory, cutoffs: Cutoffs) -> List<Backup> {
+  claim are_kept_snapshots(result, inventory, cutoffs)
 
   var snapshots = inventory.snapshots.filter(snapshot => is_whole_kept(snapshot, cutoffs))
   snapshots.sort_by(snapshot => (snapshot.finished_at, snapshot.branch[..], snapshot.id[..]))
+  snapshots
+}
+
+fn kept_spans(inventory: Inventory, cutoffs: Cutoffs) -> List<Span> {
+  claim are_kept_spans(result, inventory, cutoffs)
+  claim every i in 1..result.size { result[i - 1].start <= result[i].start }
 
   var spans = inventory.logs.filter_map(log => kept_span(log, cutoffs))
   spans.sort_by(span => (span.start, span.branch[..], span.id[..]))
-
-  History { snapshots, spans, marks: kept_marks(inventory, cutoffs) }
+  spans
 }
 
 // A snapshot can't be cut short as a log can, so one that runs past a fork is of no use.
@@ -91,19 +168,73 @@ fn is_kept(mark: Mark, branch: Str, cutoffs: Cutoffs) -> Bool {
 }
 
 fn kept_marks(inventory: Inventory, cutoffs: Cutoffs) -> List<Mark> {
+  claim succeeds == is_consistent(inventory, cutoffs)
+  claim if succeeds {
+    are_in_order(result) and are_gathered(result, inventory, cutoffs)
+  }
+
+  var marks = gather_marks(inventory, cutoffs)
+  marks.sort_by(mark => (mark.at, mark.position))
+  prove are_gathered(marks, inventory, cutoffs)
+  check_marks(marks)
+  marks
+}
+
+fn check_marks(marks: [Mark]) {
+  proved require every i in 1..marks.size { marks[i - 1].at <= marks[i].at }
+  claim if succeeds { are_in_order(marks) }
+  claim if fails {
+    any i in 1..marks.size {
+      not agree(marks[i - 1], marks[i]) or not agree(marks[i], marks[i - 1])
+    }
+  }
+
+  for i in 1..marks.size {
+    invariant are_in_order(marks[..min(i, marks.size)])
+
+    check_agreement(marks[i - 1], marks[i])
+  }
+}
+
+fn gather_marks(inventory: Inventory, cutoffs: Cutoffs) -> List<Mark> {
+  claim are_gathered(result, inventory, cutoffs)
+
+  var marks = fork_marks(inventory.branches, cutoffs)
+  marks.append(backup_marks(inventory.snapshots, cutoffs))
+  marks.append(backup_marks(inventory.logs, cutoffs))
+  marks
+}
+
+fn fork_marks(branches: Map<Text, Branch>, cutoffs: Cutoffs) -> List<Mark> {
+  claim every mark in result {
+    any id, _ in branches {
+      has_fork_at(branches, id, mark) and is_kept(mark, id, cutoffs)
+    }
+  }
+
+  claim every id, branch in branches {
+    if branch.fork is some(fork) and is_kept(fork.mark, id, cutoffs) { result.has(fork.mark) }
+  }
+
   var marks = List<Mark>()
-  for id, branch in inventory.branches {
+  for id, branch in branches {
     if branch.fork is some(fork) and is_kept(fork.mark, id, cutoffs) { marks.push(fork.mark) }
   }
 
-  marks.append(backup_marks(inventory.snapshots, cutoffs))
-  marks.append(backup_marks(inventory.logs, cutoffs))
-  marks.sort_by(mark => (mark.at, mark.position))
-  for i in 1..marks.size { check_agreement(marks[i - 1], marks[i]) }
   marks
 }
 
 fn backup_marks(backups: [Backup], cutoffs: Cutoffs) -> List<Mark> {
+  claim every mark in result {
+    any backup in backups {
+      has_backup_at(backups, backup.branch, mark) and is_kept(mark, backup.branch, cutoffs)
+    }
+  }
+
+  claim every backup in backups {
+    if is_kept(backup.mark(), backup.branch, cutoffs) { result.has(backup.mark()) }
+  }
+
   backups.filter_map(backup => {
     if is_kept(backup.mark(), backup.branch, cutoffs) { backup.mark() } else { none }
   })

@@ -29,6 +29,23 @@ pub fn Backup.mark(self) -> Mark { Mark { at: @finished_at, position: @end } }
 
 pub data Inventory { branches: Map<Text, Branch>, snapshots: List<Backup>, logs: List<Backup> }
 
+// Whether the branch's fork, or one of its backups, says that it was at the mark.
+pub spec fn Inventory.records(self, branch: Str, mark: Mark) -> Bool {
+  has_fork_at(@branches, branch, mark)
+    or has_backup_at(@snapshots, branch, mark)
+    or has_backup_at(@logs, branch, mark)
+}
+
+pub spec fn has_fork_at(branches: Map<Text, Branch>, id: Str, mark: Mark) -> Bool {
+  branches.get(id) is some(branch) and branch.fork is some(fork) and fork.mark == mark
+}
+
+pub spec fn has_backup_at(backups: [Backup], branch: Str, mark: Mark) -> Bool {
+  any backup in backups {
+    backup.branch == branch and backup.finished_at == mark.at and backup.end == mark.position
+  }
+}
+
 pub data Invalid { message: Text }
 
 // The file's own shapes, in which a time is still text.

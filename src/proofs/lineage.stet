@@ -80,3 +80,38 @@ proof fn circle_has_no_root(
     circle_has_no_root(cutoffs, branches, fork.parent, generations - 1)
   }
 }
+
+// A cutoff is the least time and the least position of several forks, so it might be none of their
+// marks. But it's one of them if the forks that weren't abandoned agree with each other.
+pub proof fn cutoff_is_a_fork(
+  cutoffs: Cutoffs,
+  branches: Map<Text, Branch>,
+  marks: [Mark],
+  generation: Int,
+) {
+  require is_lineage(cutoffs, branches), 0 <= generation < cutoffs.size
+  require every id, cutoff in cutoffs {
+    if branches.get(id) is some(branch)
+        and branch.fork is some(fork)
+        and (fork.mark.at <= cutoff.at or fork.mark.position < cutoff.position) {
+      marks.has(fork.mark)
+    }
+  }
+
+  require every first in marks {
+    every second in marks { first.at > second.at or first.position <= second.position }
+  }
+
+  claim generation == 0 or marks.has(cutoffs.entry_list()[generation].value)
+
+  entries = cutoffs.entry_list()
+  if generation > 0 {
+    cutoff_is_a_fork(cutoffs, branches, marks, generation - 1)
+    prove is_parent(
+      entries[generation].key,
+      entries[generation].value,
+      entries[generation - 1],
+      branches,
+    )
+  }
+}

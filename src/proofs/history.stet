@@ -1,0 +1,35 @@
+// Why a history's marks are just those that its branch kept.
+part of history
+
+spec fn are_gathered(marks: [Mark], inventory: Inventory, cutoffs: Cutoffs) -> Bool {
+  every mark: Mark { marks.has(mark) == bears_on(inventory, cutoffs, mark) }
+}
+
+// Each ancestor's cutoff is itself a mark, so one that's past it in only one way disagrees with it.
+proof fn cutoffs_are_marked(marks: [Mark], inventory: Inventory, cutoffs: Cutoffs) {
+  require is_lineage(cutoffs, inventory.branches)
+  require are_in_order(marks), are_gathered(marks, inventory, cutoffs)
+  claim every _, cutoff in cutoffs { cutoff == lineage.no_cutoff or marks.has(cutoff) }
+
+  prove every id, cutoff in cutoffs {
+    if inventory.branches.get(id) is some(branch)
+        and branch.fork is some(fork)
+        and (fork.mark.at <= cutoff.at or fork.mark.position < cutoff.position) {
+      inventory.records(id, fork.mark)
+        and bears_on(inventory, cutoffs, fork.mark)
+        and marks.has(fork.mark)
+    }
+  }
+
+  prove every i in 1..cutoffs.size { marks.has(cutoffs.entry_list()[i].value) } by {
+    lineage.cutoff_is_a_fork(cutoffs, inventory.branches, marks, i)
+  }
+}
+
+proof fn nothing_abandoned_is_marked(marks: [Mark], inventory: Inventory, cutoffs: Cutoffs) {
+  require is_lineage(cutoffs, inventory.branches)
+  require are_in_order(marks), are_gathered(marks, inventory, cutoffs)
+  claim are_kept_marks(marks, inventory, cutoffs)
+
+  cutoffs_are_marked(marks, inventory, cutoffs)
+}
