@@ -17,8 +17,15 @@ pub type History {
   pub readonly spans: List<Span>,        // by their starts
   pub readonly marks: List<Mark>,        // by time, and so by position too
 }
+  claim are_by_finish(@snapshots)
   claim every i in 1..@spans.size { @spans[i - 1].start <= @spans[i].start }
   claim are_in_order(@marks)
+
+pub spec fn are_by_finish(snapshots: [Backup]) -> Bool {
+  every i in 0..snapshots.size {
+    every j in i..snapshots.size { snapshots[i].finished_at <= snapshots[j].finished_at }
+  }
+}
 
 // Whether the marks are in order of time, never go backward, and have one position for an instant.
 pub spec fn are_in_order(marks: [Mark]) -> Bool {
@@ -132,7 +139,7 @@ pub fn History.of(inventory: Inventory, cutoffs: Cutoffs) -> History {
 }
 
 fn kept_snapshots(inventory: Inventory, cutoffs: Cutoffs) -> List<Backup> {
-  claim are_kept_snapshots(result, inventory, cutoffs)
+  claim are_kept_snapshots(result, inventory, cutoffs) and are_by_finish(result)
 
   var snapshots = inventory.snapshots.filter(snapshot => is_whole_kept(snapshot, cutoffs))
   snapshots.sort_by(snapshot => (snapshot.finished_at, snapshot.branch[..], snapshot.id[..]))

@@ -1,6 +1,6 @@
 // Chooses the snapshot and the logs that restore a history to an instant.
 import json { Json }
-import ./history { History, Span }
+import ./history { History, Span, are_by_finish }
 import ./instant { Instant }
 import ./inventory { Backup, ByteCount, Position }
 import ./routes { Routes, bytes_read, is_chain, replays_each_once }
@@ -26,6 +26,12 @@ pub spec fn is_sound(snapshot: Backup, steps: [Span], history: History, target: 
     and is_chain(steps, history.spans, snapshot.start, goal)
 }
 
+// Fewer bytes are better, and of two plans that read as many, the one whose snapshot finished
+// later.
+pub spec fn is_no_worse(snapshot: Backup, bytes: Int, rival: Backup, rival_bytes: Int) -> Bool {
+  bytes < rival_bytes or (bytes == rival_bytes and snapshot.finished_at >= rival.finished_at)
+}
+
 pub fn find(history: History, target: Instant) -> Outcome {
   claim if result is :planned(plan) {
     is_sound(plan.snapshot, plan.steps, history, target)
@@ -39,13 +45,26 @@ pub fn find(history: History, target: Instant) -> Outcome {
     }
   }
 
-  // If there's any sound plan, one is found, and it reads no more.
+  // If there's any sound plan, one is found, and no other is better.
   claim every snapshot in history.snapshots {
     every steps: List<Span> {
       if is_sound(snapshot, steps, history, target) {
-        result is :planned(plan) and plan.bytes <= snapshot.bytes + bytes_read(steps)
+        result is :planned(plan)
+          and is_no_worse(plan.snapshot, plan.bytes, snapshot, snapshot.bytes + bytes_read(steps))
       }
     }
+  }
+
+  // A refusal gives the first reason that applies.
+  claim if result is :blocked(obstacle) {
+    obstacle
+      == if every snapshot in history.snapshots { snapshot.finished_at > target } {
+        Obstacle.no_snapshot
+      } else if every mark in history.marks { mark.at < target } {
+        Obstacle.not_archived
+      } else {
+        Obstacle.log_gap
+      }
   }
 
   if not history.snapshots.any(snapshot => snapshot.finished_at <= target) {
@@ -74,6 +93,7 @@ fn cheapest_start(
   target: Instant,
   goal: Position,
 ) -> (Backup, ByteCount)? {
+  proved require are_by_finish(snapshots)
   claim if result is some((chosen, bytes)) {
     snapshots.has(chosen)
       and can_start_from(chosen, target, goal)
@@ -83,7 +103,8 @@ fn cheapest_start(
   claim every snapshot in snapshots {
     if can_start_from(snapshot, target, goal)
         and routes.bytes_from(snapshot.start) is some(log_bytes) {
-      result is some((_, bytes)) and bytes <= snapshot.bytes + log_bytes
+      result is some((chosen, bytes))
+        and is_no_worse(chosen, bytes, snapshot, snapshot.bytes + log_bytes)
     }
   }
 
