@@ -20,6 +20,7 @@ pub type History {
   claim are_by_finish(@snapshots)
   claim every i in 1..@spans.size { @spans[i - 1].start <= @spans[i].start }
   claim are_in_order(@marks)
+  claim every snapshot in @snapshots { has_reached(@marks, snapshot.end, snapshot.finished_at) }
 
 pub spec fn are_by_finish(snapshots: [Backup]) -> Bool {
   every i in 0..snapshots.size {
@@ -38,6 +39,11 @@ pub spec fn are_in_order(marks: [Mark]) -> Bool {
 
 pub spec fn agree(first: Mark, second: Mark) -> Bool {
   first.at > second.at or first.position <= second.position
+}
+
+// Whether the marks show that the database had come at least as far as the position by the instant.
+pub spec fn has_reached(marks: [Mark], position: Int, at: Instant) -> Bool {
+  any mark in marks { mark.at <= at and mark.position >= position }
 }
 
 // Whether none of the branch's changes before this position was abandoned.
@@ -135,6 +141,10 @@ pub fn History.of(inventory: Inventory, cutoffs: Cutoffs) -> History {
   spans = kept_spans(inventory, cutoffs)
   marks = kept_marks(inventory, cutoffs)
   proof nothing_abandoned_is_marked(marks, inventory, cutoffs)
+  prove every snapshot in snapshots { has_reached(marks, snapshot.end, snapshot.finished_at) } by {
+    snapshot_is_reached(snapshot, marks, inventory, cutoffs)
+  }
+
   History { snapshots, spans, marks }
 }
 

@@ -3,7 +3,7 @@ import json { Json }
 import ./history { History, Span, are_by_finish }
 import ./instant { Instant }
 import ./inventory { Backup, ByteCount, Position }
-import ./routes { Routes, bytes_read, is_chain, replays_each_once }
+import ./routes { Routes, bytes_read, chain_is_covered, is_chain, is_covered, replays_each_once }
 
 // Restore the snapshot, and replay the steps in order until the first change after the target.
 pub data Plan { snapshot: Backup, steps: List<Span>, bytes: ByteCount }
@@ -26,6 +26,17 @@ pub spec fn is_sound(snapshot: Backup, steps: [Span], history: History, target: 
     and is_chain(steps, history.spans, snapshot.start, goal)
 }
 
+// Whether the snapshot finished in time, and no change is missing from there to the target.
+pub spec fn reaches(snapshot: Backup, history: History, target: Instant) -> Bool {
+  snapshot.finished_at <= target
+    and history.position_covering(target) is some(goal)
+    and is_covered(history.spans, snapshot.start, goal)
+}
+
+pub spec fn is_recoverable(history: History, target: Instant) -> Bool {
+  any snapshot in history.snapshots { reaches(snapshot, history, target) }
+}
+
 // Fewer bytes are better, and of two plans that read as many, the one whose snapshot finished
 // later.
 pub spec fn is_no_worse(snapshot: Backup, bytes: Int, rival: Backup, rival_bytes: Int) -> Bool {
@@ -33,6 +44,8 @@ pub spec fn is_no_worse(snapshot: Backup, bytes: Int, rival: Backup, rival_bytes
 }
 
 pub fn find(history: History, target: Instant) -> Outcome {
+  claim (result is :planned(_)) == is_recoverable(history, target)
+
   claim if result is :planned(plan) {
     is_sound(plan.snapshot, plan.steps, history, target)
       and plan.bytes == plan.snapshot.bytes + bytes_read(plan.steps)
@@ -78,6 +91,7 @@ pub fn find(history: History, target: Instant) -> Outcome {
 
   steps = routes.steps_from(snapshot.start) else panic("a start that has a price has a route")
   proof replays_each_once(steps, history.spans, snapshot.start, goal)
+  proof chain_is_covered(steps, history.spans, snapshot.start, goal)
   :planned(Plan { snapshot, steps, bytes })
 }
 

@@ -33,6 +33,15 @@ pub spec fn is_part_of(step: Span, span: Span) -> Bool {
 
 pub spec fn bytes_read(steps: [Span]) -> Int { steps.sum(step => step.bytes) }
 
+// Whether every change from start to goal is in some span.
+pub spec fn is_covered(spans: [Span], start: Int, goal: Int) -> Bool {
+  every change in start..goal { holds(spans, change) }
+}
+
+pub spec fn holds(spans: [Span], change: Int) -> Bool {
+  any span in spans { span.start <= change < span.end }
+}
+
 // Each route starts no later than the one before it, and costs no less. So the first that starts
 // early enough for a position is the cheapest. The route at 0 is the goal itself, and has no leg.
 pub type Routes {
@@ -93,6 +102,10 @@ pub fn Routes.bytes_from(self, start: Position) -> ByteCount? {
     if is_chain(rival, @spans, start, @goal) {
       no_chain_is_cheaper(@routes, @spans, rival, start, @goal)
     }
+  }
+
+  claim if is_covered(@spans, start, @goal) { result is not none } by {
+    covered_can_finish(@routes, @spans, start, @goal)
   }
 
   @routes[try find_cheapest(@routes, start)].bytes

@@ -33,3 +33,23 @@ proof fn nothing_abandoned_is_marked(marks: [Mark], inventory: Inventory, cutoff
 
   cutoffs_are_marked(marks, inventory, cutoffs)
 }
+
+// If a snapshot's own mark was dropped, its branch sat idle at the cutoff, which is a mark too.
+proof fn snapshot_is_reached(
+  snapshot: Backup,
+  marks: [Mark],
+  inventory: Inventory,
+  cutoffs: Cutoffs,
+) {
+  require is_lineage(cutoffs, inventory.branches)
+  require are_in_order(marks), are_gathered(marks, inventory, cutoffs)
+  require inventory.snapshots.has(snapshot), keeps(cutoffs, snapshot.branch, snapshot.end)
+  claim has_reached(marks, snapshot.end, snapshot.finished_at)
+
+  cutoffs_are_marked(marks, inventory, cutoffs)
+  prove inventory.records(snapshot.branch, snapshot.mark())
+  if keeps_instant(cutoffs, snapshot.branch, snapshot.finished_at) {
+    prove bears_on(inventory, cutoffs, snapshot.mark())
+    prove marks.has(snapshot.mark())
+  }
+}

@@ -58,3 +58,22 @@ pub proof fn replays_each_once(steps: [Span], spans: [Span], start: Int, goal: I
 
   if steps.size > 0 { replays_each_once(steps[1..], spans, steps[0].end, goal) }
 }
+
+proof fn covered_can_finish(routes: [Route], spans: [Span], start: Int, goal: Int) {
+  require can_finish(routes, goal, 0) and every span in spans { is_no_shortcut(span, routes) }
+  require is_covered(spans, start, goal)
+  decreases max(goal - start, 0)
+  claim any route in routes { route.from <= start }
+
+  if start < goal {
+    prove holds(spans, start)
+    covered_can_finish(routes, spans, start + 1, goal)
+  }
+}
+
+pub proof fn chain_is_covered(steps: [Span], spans: [Span], start: Int, goal: Int) {
+  require is_chain(steps, spans, start, goal)
+  claim is_covered(spans, start, goal)
+
+  if steps.size > 0 { chain_is_covered(steps[1..], spans, steps[0].end, goal) }
+}
