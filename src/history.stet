@@ -19,6 +19,7 @@ pub type History {
 }
   claim are_by_finish(@snapshots)
   claim every i in 1..@spans.size { @spans[i - 1].start <= @spans[i].start }
+  claim every span in @spans { span.start < span.end }
   claim are_in_order(@marks)
   claim every snapshot in @snapshots { has_reached(@marks, snapshot.end, snapshot.finished_at) }
 
@@ -159,6 +160,7 @@ fn kept_snapshots(inventory: Inventory, cutoffs: Cutoffs) -> List<Backup> {
 fn kept_spans(inventory: Inventory, cutoffs: Cutoffs) -> List<Span> {
   claim are_kept_spans(result, inventory, cutoffs)
   claim every i in 1..result.size { result[i - 1].start <= result[i].start }
+  claim every span in result { span.start < span.end }
 
   var spans = inventory.logs.filter_map(log => kept_span(log, cutoffs))
   spans.sort_by(span => (span.start, span.branch[..], span.id[..]))
@@ -283,5 +285,10 @@ pub fn History.position_covering(self, target: Instant) -> Position? {
 
 // Returns the last instant for which the changes before this position are known to be enough.
 pub fn History.last_instant_covered(self, position: Position) -> Instant? {
+  claim every at: Instant {
+    (result is some(last) and at <= last)
+      == (@position_covering(at) is some(goal) and goal <= position)
+  }
+
   @marks.get(@marks.partition_point(mark => mark.position <= position) - 1)?.at
 }
