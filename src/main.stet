@@ -6,13 +6,10 @@ import cli
 import io
 import json
 import system
-import ./history { History }
 import ./instant
 import ./inventory { Invalid, Inventory }
-import ./lineage
-import ./nearest
-import ./plan
 import ./report
+import ./restore
 
 // Finds the snapshot and the logs that restore a database to an instant.
 data Request {
@@ -41,12 +38,9 @@ fn answer(request: Request) -> (Exit, Text) {
     fail Invalid { message: "{e}" }
   }
 
-  inventory = Inventory.parse(source)
-  history = History.of(inventory, lineage.find_cutoffs(inventory.branches, request.branch))
-  match plan.find(history, target) {
+  match restore.decide(Inventory.parse(source), request.branch, target) {
     :planned(found) => (:planned, report.planned(request.branch, target, found))
-    :blocked(reason) => {
-      instants = nearest.find(history, target)
+    :unrecoverable(reason, instants) => {
       (:unrecoverable, report.unrecoverable(request.branch, target, reason, instants))
     }
   }

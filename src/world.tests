@@ -5,7 +5,8 @@ import ./instant { Instant }
 import ./inventory { Backup, Branch, Fork, Inventory, Mark }
 import ./nearest { Nearest }
 import ./plan { Plan }
-import ./samples { history_of }
+import ./restore
+import ./samples
 
 // No two changes are made at once, so a change is known by its instant. Each branch's list begins
 // with the changes that it kept from its ancestors.
@@ -123,28 +124,26 @@ fn World.fewest_bytes(self, chosen: Str, target: Instant) -> Int? {
 
 // Checks every instant of one branch, and returns the kinds of answer that came up.
 fn World.check_branch(self, branch: Str) -> List<Text> {
-  history = history_of(@inventory, branch)
   backward = Inventory {
     branches: Map.of_pairs(@inventory.branches.map((id, each) => (id, each)).reversed()),
     snapshots: @inventory.snapshots.reversed(),
     logs: @inventory.logs.reversed(),
   }
 
-  backward_history = history_of(backward, branch)
   instants = List.filled_by(Int(i128(@now)) + 2, n => Instant(n))
   recoverable = instants.filter(at => @fewest_bytes(branch, at) is not none)
   instants.map(target => {
-    outcome = plan.find(history, target)
-    expect plan.find(backward_history, target) == outcome
-    match outcome {
+    decision = restore.decide(@inventory, branch, target)
+    expect restore.decide(backward, branch, target) == decision
+    match decision {
       :planned(found) => {
         expect @carry_out(found, target) == @state_at(branch, target)
         expect found.bytes == @fewest_bytes(branch, target)
         "{Set.of(found.steps.map(step => step.branch)).size} branches"
       }
-      :blocked(obstacle) => {
+      :unrecoverable(obstacle, offered) => {
         expect not recoverable.has(target)
-        expect nearest.find(history, target) == Nearest {
+        expect offered == Nearest {
           before: recoverable.filter(at => at < target).max(),
           after: recoverable.filter(at => at > target).min(),
         }

@@ -1,0 +1,91 @@
+// Answers a request, from the inventory and the chosen branch to a plan or the nearest instants.
+part proofs/restore
+
+import ./history { History, Span }
+import ./instant { Instant }
+import ./inventory { Backup, Inventory, Mark, Position }
+import ./lineage { Cutoffs }
+import ./nearest { Nearest, are_nearest }
+import ./plan { Obstacle, Plan, is_no_worse }
+import ./routes { bytes_read, end_of }
+import ./rules { Past }
+
+pub type Decision = planned(Plan) | unrecoverable(Obstacle, Nearest)
+
+pub fn decide(inventory: Inventory, branch: Str, target: Instant) -> Decision {
+  spec past = Past { inventory, chosen: branch }
+  claim succeeds == past.makes_sense()
+
+  // Rules 1 to 3.
+  claim if succeeds and result is :planned(found) {
+    past.is_restore(found.snapshot, found.steps, target)
+      and found.bytes == found.snapshot.bytes + bytes_read(found.steps)
+  }
+
+  // The replay never stops short of a change that the branch is known to have made by the target.
+  // Nor does the snapshot, which can't be undone, hold one that's known to have come after it.
+  claim if succeeds and result is :planned(found) {
+    every mark: Mark {
+      if past.has_mark(mark) {
+        (mark.at > target or mark.position <= end_of(found.steps, found.snapshot.start))
+          and (mark.at < target or found.snapshot.end <= mark.position)
+      }
+    }
+  }
+
+  // Rule 5.
+  claim if succeeds { (result is :planned(_)) == past.can_restore(target) }
+  claim if succeeds {
+    every snapshot in inventory.snapshots {
+      every steps: List<Span> {
+        if past.is_restore(snapshot, steps, target) {
+          result is :planned(found)
+            and is_no_worse(
+              found.snapshot,
+              found.bytes,
+              snapshot,
+              snapshot.bytes + bytes_read(steps),
+            )
+        }
+      }
+    }
+  }
+
+  // Rule 6.
+  claim if succeeds and result is :unrecoverable(_, instants) {
+    are_nearest(instants, target, at => past.can_restore(at))
+  }
+
+  // A refusal gives the first reason that applies.
+  claim if succeeds and result is :unrecoverable(obstacle, _) {
+    obstacle
+      == if not any snapshot in inventory.snapshots { past.can_use(snapshot, target) } {
+        Obstacle.no_snapshot
+      } else if not any mark: Mark { past.has_mark(mark) and mark.at >= target } {
+        Obstacle.not_archived
+      } else {
+        Obstacle.log_gap
+      }
+  }
+
+  cutoffs = lineage.find_cutoffs(inventory.branches, branch)
+  proof same_contradictions(past, cutoffs)
+  history = History.of(inventory, cutoffs)
+  proof {
+    same_marks(history, past, cutoffs)
+    same_recoverable(history, past, cutoffs)
+  }
+
+  match plan.find(history, target) {
+    :planned(found) => :planned(found)
+    :blocked(obstacle) => :unrecoverable(obstacle, nearest.find(history, target))
+  }
+}
+
+// Someone who asks again for an instant that they were offered gets a plan.
+pub proof fn an_offer_is_kept(inventory: Inventory, branch: Str, target: Instant, offer: Instant) {
+  claim if decide(inventory, branch, target) returns :unrecoverable(_, instants)
+      and (instants.before == offer or instants.after == offer) {
+    decide(inventory, branch, offer) is :planned(_)
+  }
+}

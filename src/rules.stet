@@ -1,0 +1,98 @@
+// What a right answer is, for an inventory and a chosen branch. Only claims use this module, and it
+// calls none of the planner's code.
+import ./history { Span, agree }
+import ./instant { Instant }
+import ./inventory { Backup, Inventory, Mark, Position }
+import ./lineage { has_root, inherits_instant, inherits_position }
+import ./routes { end_of }
+
+// One branch's view of an inventory.
+pub spec data Past { inventory: Inventory, chosen: Text }
+
+// Whether all of the branch's changes before this position are the chosen branch's too.
+pub spec fn Past.has_position(self, branch: Str, position: Int) -> Bool {
+  inherits_position(@inventory.branches, @chosen, branch, position, @inventory.branches.size)
+}
+
+// Whether all that the branch did until this instant is the chosen branch's past too.
+pub spec fn Past.has_instant(self, branch: Str, at: Instant) -> Bool {
+  inherits_instant(@inventory.branches, @chosen, branch, at, @inventory.branches.size)
+}
+
+// Whether the inventory says that the chosen branch, or an ancestor before its fork, was at the
+// mark.
+pub spec fn Past.has_mark(self, mark: Mark) -> Bool {
+  any branch: Text {
+    @inventory.records(branch, mark) and @has_instant(branch, mark.at)
+  }
+}
+
+// Whether the goal is the position of the first mark at or after the target.
+pub spec fn Past.is_goal(self, goal: Int, target: Instant) -> Bool {
+  any mark: Mark {
+    @has_mark(mark) and mark.at >= target and mark.position == goal and every other: Mark {
+      if @has_mark(other) { other.at < target or other.at >= mark.at }
+    }
+  }
+}
+
+// Whether the snapshot is listed, finished by the target, and holds nothing that was abandoned.
+pub spec fn Past.can_use(self, snapshot: Backup, target: Instant) -> Bool {
+  @inventory.snapshots.has(snapshot)
+    and snapshot.finished_at <= target
+    and @has_position(snapshot.branch, snapshot.end)
+}
+
+// Whether the step is a part of a listed log, and replays nothing that was abandoned.
+pub spec fn Past.can_replay(self, step: Span) -> Bool {
+  @has_position(step.branch, step.end) and any log in @inventory.logs {
+    step.id == log.id
+      and step.branch == log.branch
+      and step.bytes == log.bytes
+      and log.start <= step.start < step.end <= log.end
+  }
+}
+
+// Rules 1 to 3 of NOTES.md.
+pub spec fn Past.is_restore(self, snapshot: Backup, steps: [Span], target: Instant) -> Bool {
+  goal = end_of(steps, snapshot.start)
+  @can_use(snapshot, target)
+    and @is_goal(goal, target)
+    and snapshot.end <= goal
+    and every i, step in steps {
+      @can_replay(step) and step.start == end_of(steps[..i], snapshot.start)
+    }
+}
+
+// Whether some log holds the chosen branch's change at this position.
+pub spec fn Past.is_logged(self, change: Int) -> Bool {
+  any log in @inventory.logs {
+    log.start <= change < log.end and @has_position(log.branch, change + 1)
+  }
+}
+
+// Whether there's a snapshot to start from, and every change from there to the target is logged.
+pub spec fn Past.can_restore(self, target: Instant) -> Bool {
+  any snapshot in @inventory.snapshots {
+    @can_use(snapshot, target) and any goal: Position {
+      @is_goal(goal, target) and every change in snapshot.start..goal { @is_logged(change) }
+    }
+  }
+}
+
+// Whether the mark's instant, or the change that follows it, is in the chosen branch's past.
+pub spec fn Past.touches(self, mark: Mark) -> Bool {
+  any branch: Text {
+    @inventory.records(branch, mark)
+      and (@has_instant(branch, mark.at) or @has_position(branch, mark.position + 1))
+  }
+}
+
+// Whether the branch leads back to a root, and no two records of its past contradict each other.
+pub spec fn Past.makes_sense(self) -> Bool {
+  has_root(@inventory.branches, @chosen, @inventory.branches.size) and every first: Mark {
+    every second: Mark {
+      if @touches(first) and @touches(second) { agree(first, second) }
+    }
+  }
+}
