@@ -138,6 +138,10 @@ pub fn History.of(inventory: Inventory, cutoffs: Cutoffs) -> History {
       and are_kept_marks(result.marks, inventory, cutoffs)
   }
 
+  claim if succeeds {
+    result.spans.sum(span => span.bytes) <= inventory.logs.sum(log => log.bytes)
+  }
+
   snapshots = kept_snapshots(inventory, cutoffs)
   spans = kept_spans(inventory, cutoffs)
   marks = kept_marks(inventory, cutoffs)
@@ -161,6 +165,7 @@ fn kept_spans(inventory: Inventory, cutoffs: Cutoffs) -> List<Span> {
   claim are_kept_spans(result, inventory, cutoffs)
   claim every i in 1..result.size { result[i - 1].start <= result[i].start }
   claim every span in result { span.start < span.end }
+  claim result.sum(span => span.bytes) <= inventory.logs.sum(log => log.bytes)
 
   var spans = inventory.logs.filter_map(log => kept_span(log, cutoffs))
   spans.sort_by(span => (span.start, span.branch[..], span.id[..]))

@@ -46,6 +46,11 @@ pub spec fn has_backup_at(backups: [Backup], branch: Str, mark: Mark) -> Bool {
   }
 }
 
+// Whether all of the sizes add up to an Int, so that no plan's total can overflow.
+pub spec fn Inventory.can_be_totaled(self) -> Bool {
+  @snapshots.sum(snapshot => snapshot.bytes) + @logs.sum(log => log.bytes) <= Int.max_value()
+}
+
 pub data Invalid { message: Text }
 
 // The file's own shapes, in which a time is still text.
@@ -69,6 +74,8 @@ data BackupEntry {
 
 // Unknown fields are refused, since a misspelled "fork" would cut a branch off from its history.
 pub fn Inventory.parse(source: [u8]) -> Inventory {
+  claim if succeeds { result.can_be_totaled() }
+
   listing = json.decode_strict<Listing>(source) catch e {
     fail Invalid { message: "the inventory: {e}" }
   }
@@ -77,7 +84,6 @@ pub fn Inventory.parse(source: [u8]) -> Inventory {
   snapshots = read_backups("snapshots", listing.snapshots, branches)
   logs = read_backups("logs", listing.logs, branches)
 
-  // With this, no plan's total can overflow.
   if snapshots.sum(each => i128(each.bytes)) + logs.sum(each => i128(each.bytes))
       > Int.max_value() {
     fail Invalid { message: "the backups add up to more than {Int.max_value()} bytes" }

@@ -105,6 +105,8 @@ pub fn find_cutoffs(branches: Map<Text, Branch>, chosen: Str) -> Cutoffs {
 
   var cutoffs = Map<Text, Mark>(), id = Text(chosen), cutoff = no_cutoff
   loop {
+    decreases branches.size - cutoffs.size
+    invariant cutoffs.size <= branches.size
     invariant is_ancestry(cutoffs.entry_list(), branches)
     invariant every listed, _ in cutoffs { branches.has(listed) }
     invariant has_root(branches, chosen, branches.size)

@@ -43,7 +43,13 @@ pub spec fn is_no_worse(snapshot: Backup, bytes: Int, rival: Backup, rival_bytes
   bytes < rival_bytes or (bytes == rival_bytes and snapshot.finished_at >= rival.finished_at)
 }
 
+spec fn can_be_totaled(snapshots: [Backup], spans: [Span]) -> Bool {
+  bytes_read(spans) <= Int.max_value()
+    and every snapshot in snapshots { snapshot.bytes + bytes_read(spans) <= Int.max_value() }
+}
+
 pub fn find(history: History, target: Instant) -> Outcome {
+  proved require can_be_totaled(history.snapshots, history.spans)
   claim (result is :planned(_)) == is_recoverable(history, target)
 
   claim if result is :planned(plan) {
@@ -107,7 +113,7 @@ fn cheapest_start(
   target: Instant,
   goal: Position,
 ) -> (Backup, ByteCount)? {
-  proved require are_by_finish(snapshots)
+  proved require are_by_finish(snapshots), can_be_totaled(snapshots, routes.spans)
   claim if result is some((chosen, bytes)) {
     snapshots.has(chosen)
       and can_start_from(chosen, target, goal)

@@ -14,6 +14,9 @@ pub type Decision = planned(Plan) | unrecoverable(Obstacle, Nearest)
 
 pub fn decide(inventory: Inventory, branch: Str, target: Instant) -> Decision {
   spec past = Past { inventory, chosen: branch }
+  proved require inventory.can_be_totaled()
+  claim never panics
+  claim terminates
   claim succeeds == past.makes_sense()
 
   // Rules 1 to 3.
@@ -84,6 +87,7 @@ pub fn decide(inventory: Inventory, branch: Str, target: Instant) -> Decision {
 
 // Someone who asks again for an instant that they were offered gets a plan.
 pub proof fn an_offer_is_kept(inventory: Inventory, branch: Str, target: Instant, offer: Instant) {
+  require inventory.can_be_totaled()
   claim if decide(inventory, branch, target) returns :unrecoverable(_, instants)
       and (instants.before == offer or instants.after == offer) {
     decide(inventory, branch, offer) is :planned(_)

@@ -51,16 +51,19 @@ pub type Routes {
 }
   claim is_ordered(@routes), is_linked(@routes, @spans, @goal)
   claim every span in @spans { is_no_shortcut(span, @routes) }
+  claim every route in @routes { route.bytes <= bytes_read(@spans) }
 
 // Works back from the goal, in O(n log n) time.
 pub fn Routes.toward(goal: Position, spans: [Span]) -> Routes {
   require every i in 1..spans.size { spans[i - 1].start <= spans[i].start }
+  proved require bytes_read(spans) <= Int.max_value()
   claim result.goal == goal and result.spans == spans
 
   var routes: List<Route> = [Route { from: goal, bytes: 0, leg: none }]
   for at, span in reverse spans {
     invariant is_ordered(routes) and is_linked(routes, spans, goal)
     invariant every i in at..spans.size { is_no_shortcut(spans[i], routes) }
+    invariant every route in routes { route.bytes <= bytes_read(spans[at..]) }
     invariant every i in 0..at {
       every route in routes { route.leg is none or spans[i].start <= route.from }
     }
@@ -73,6 +76,7 @@ pub fn Routes.toward(goal: Position, spans: [Span]) -> Routes {
 
 fn add_route(edit routes: List<Route>, span: Span) {
   proved require is_ordered(routes)
+  proved require every route in routes { route.bytes + span.bytes <= Int.max_value() }
 
   next = find_cheapest(routes, span.end) else return
   bytes = routes[next].bytes + span.bytes
@@ -122,6 +126,7 @@ pub fn Routes.steps_from(self, start: Position) -> List<Span>? {
   first = try find_cheapest(@routes, start)
   var index = first, position = start, steps = List<Span>()
   while @routes[index].leg is some(leg) {
+    decreases index
     invariant 0 <= index < @routes.size and @routes[index].from <= position <= @goal
     invariant index == 0 or @routes[index - 1].from > position
     invariant is_chain(steps, @spans, start, position)
