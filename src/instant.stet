@@ -25,6 +25,20 @@ pub table Problem | message: Str {
 }
 
 pub fn parse(text: Str) -> Instant {
+  // The result is the instant that Go read, with nothing of the offset that it was written with.
+  claim if succeeds {
+    any GoTime.parse(asked) returned reading {
+      asked == text
+        and reading is :parsed(unix)
+        and i128(result) == unix.seconds * 1_000_000_000 + unix.nanos
+    }
+  }
+
+  // Go never had a tenth fractional digit to drop.
+  claim if succeeds and text.bytes.find_where(byte => byte is '.' | ',') is some(mark) {
+    mark + 10 >= text.size or any i in 1..=10 { not text[mark + i].is_digit() }
+  }
+
   unix = match GoTime.parse(text) {
     :parsed(parsed) => parsed
     :no_offset => fail Problem.no_offset

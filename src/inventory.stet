@@ -51,6 +51,14 @@ pub spec fn Inventory.can_be_totaled(self) -> Bool {
   @snapshots.sum(snapshot => snapshot.bytes) + @logs.sum(log => log.bytes) <= Int.max_value()
 }
 
+// Whether the backup's branch is listed, and it claims nothing from before that branch's fork.
+spec fn is_on_its_branch(backup: Backup, branches: Map<Text, Branch>) -> Bool {
+  branches.get(backup.branch) is some(branch)
+    and if branch.fork is some(fork) {
+      backup.start >= fork.mark.position and backup.finished_at >= fork.mark.at
+    }
+}
+
 pub data Invalid { message: Text }
 
 // The file's own shapes, in which a time is still text.
@@ -75,6 +83,10 @@ data BackupEntry {
 // Unknown fields are refused, since a misspelled "fork" would cut a branch off from its history.
 pub fn Inventory.parse(source: [u8]) -> Inventory {
   claim if succeeds { result.can_be_totaled() }
+  claim if succeeds {
+    (every snapshot in result.snapshots { is_on_its_branch(snapshot, result.branches) })
+      and every log in result.logs { is_on_its_branch(log, result.branches) }
+  }
 
   listing = json.decode_strict<Listing>(source) catch e {
     fail Invalid { message: "the inventory: {e}" }

@@ -30,6 +30,20 @@ table Exit      | code: u8 {
 }
 
 fn answer(request: Request) -> (Exit, Text) {
+  // The output reports the decision for the requested branch and time, on the inventory as read.
+  claim if succeeds {
+    any instant.parse(text) returned target {
+      text == request.target
+        and any Inventory.parse(_) returned inventory {
+          match restore.decide(inventory, request.branch, target) {
+            :planned(found) => result == (:planned, report.planned(request.branch, target, found))
+            :unrecoverable(reason, instants) => result
+              == (:unrecoverable, report.unrecoverable(request.branch, target, reason, instants))
+          }
+        }
+    }
+  }
+
   target = instant.parse(request.target) catch problem {
     fail Invalid { message: "--target: {json.quote(request.target)} {problem.message}" }
   }
@@ -51,6 +65,12 @@ fn report_error(exit: Exit, message: Str) -> u8 {
 }
 
 fn main() -> u8 {
+  // Once there's an answer, the exit code is that answer's only if all of it was printed.
+  claim every answer(_) returned answered {
+    (exit, output) = answered
+    result == Exit.output_lost.code or (result == exit.code and io.printed() == output)
+  }
+
   request = cli.read<Request>("restore-route") catch e { return cli.report(e) }
   (exit, output) = answer(request) catch e { return report_error(:invalid_input, e.message) }
   io.write_stdout(output) catch e {
