@@ -1,3 +1,4 @@
+import random
 import ./samples { backup, forked_inventory }
 
 test "a plan may read as many bytes as an inventory can list" {
@@ -13,4 +14,23 @@ test "the last position can be reached, at the last instant" {
   inventory.logs.push(backup("retry/last", 350, Int.max_value(), at: instant.end_of_time))
   expect decide(inventory, "retry", instant.end_of_time) is :planned(found)
     and found.steps.last()?.end == Int.max_value()
+}
+
+// The four snapshots differ only in their ids and branches, and the two logs only in their ids.
+test "the inventory's order doesn't break a tie" (seed: u64) {
+  var inventory = forked_inventory(), rng = random.new(seed)
+  inventory.snapshots = []
+  inventory.logs = []
+  for id in ["x", "y"] {
+    inventory.snapshots.push(Backup { ..backup("main/", 250, 250, at: 25), id })
+    inventory.snapshots.push(Backup { ..backup("retry/", 250, 250, at: 25), id })
+    inventory.logs.push(backup("retry/{id}", 250, 300, at: 30))
+  }
+
+  expected = decide(inventory, "retry", 30)
+  expect expected is :planned(found) and found.steps.size == 1
+
+  rng.shuffle(edit inventory.snapshots)
+  rng.shuffle(edit inventory.logs)
+  expect decide(inventory, "retry", 30) == expected
 }
