@@ -58,3 +58,21 @@ test "any offset gives the same instant" (nanos: Int, offset: time.Offset) {
 test "an instant reads back from its text" (instant: Instant) {
   expect parse(instant.utc()) == instant
 }
+
+test "every offset up to 23:59 is applied, and no larger one is accepted" {
+  for sign in [1, -1] {
+    for hours in 0..=25 {
+      for minutes in 0..=61 {
+        offset = "{if sign > 0 { "+" } else { "-" }}{hours.zero_pad(2)}:{minutes.zero_pad(2)}"
+        text = "1970-01-01T00:00:00{offset}"
+        if hours <= 23 and minutes <= 59 {
+          expect parse(text) == Instant(-sign * (hours * 60 + minutes) * 60 * 1_000_000_000)
+        } else if hours <= 24 and minutes <= 60 {
+          expect parse(text) fails :bad_offset
+        } else {
+          expect parse(text) fails :malformed
+        }
+      }
+    }
+  }
+}

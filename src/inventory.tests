@@ -65,6 +65,13 @@ test "a misspelled field or a negative number is refused" {
   expect refusal("90", "-1").contains("snapshots[0].start")
 }
 
+test "a field that's repeated, missing or not whole is refused" {
+  place = `the inventory: "snapshots[0].start": `
+  expect refusal(`"start": 90,`, `"start": 90, "start": 0,`) == place + "appears twice"
+  expect refusal(`"start": 90,`, "") == place + "is needed"
+  expect refusal(`"start": 90,`, `"start": 90.5,`) == place + "must be a whole number"
+}
+
 test "the sizes have to add up to a 64-bit number" {
   expect refusal("5000", "{Int.max_value() - 40}") == "accepted"
   expect refusal("5000", "{Int.max_value() - 39}")

@@ -1,6 +1,7 @@
 // Plays out a database's life at random, keeping every change that was really made. Plans are then
 // carried out on those changes, and compared with a slow model that calls none of the planner.
 import random
+import time { Timestamp }
 import ./instant { Instant }
 import ./inventory { Backup, Branch, Fork, Inventory, Mark }
 import ./nearest { Nearest }
@@ -168,4 +169,46 @@ test "the worlds reach every kind of answer" {
   expect kinds.has_all(Set.of([
     "0 branches", "3 branches", "no_snapshot", "not_archived", "log_gap",
   ]))
+}
+
+// Writes the instant with any offset from -23:59 to +23:59.
+fn written(at: Instant, edit rng: random.Rng) -> Text {
+  Timestamp.from_nanos(Int(i128(at))).format_with_offset(rng.below(2879) - 1439)
+}
+
+fn backups_listing(backups: [Backup], edit rng: random.Rng) -> Text {
+  entries = backups.map(backup => {
+    """
+      \{"id": "{backup.id}", "branch": "{backup.branch}", "start": {backup.start},
+      "end": {backup.end}, "finished_at": "{written(backup.finished_at, edit rng)}",
+      "bytes": {backup.bytes}}
+      """
+  })
+
+  entries.join(",")
+}
+
+fn World.listing(self, edit rng: random.Rng) -> Text {
+  branches = @inventory.branches.map((id, branch) => {
+    fork = branch.fork else return "\{\"id\": \"{id}\"}"
+    """
+      \{"id": "{id}", "fork": \{"parent": "{fork.parent}", "position": {fork.mark.position},
+      "restored_to": "{written(fork.mark.at, edit rng)}"}}
+      """
+  })
+
+  """
+    \{"branches": [{branches.join(",")}],
+    "snapshots": [{backups_listing(@inventory.snapshots, edit rng)}],
+    "logs": [{backups_listing(@inventory.logs, edit rng)}]}
+    """
+}
+
+test "any world's inventory is read back whole, whatever its offsets" (
+  seed: u64,
+  events: EventCount,
+) {
+  world = World.play(seed, events)
+  var rng = random.new(seed)
+  expect Inventory.parse(world.listing(edit rng)) == world.inventory
 }
