@@ -213,11 +213,7 @@ fn check_marks(marks: [Mark]) {
     }
   }
 
-  for i in 1..marks.size {
-    invariant are_in_order(marks[..min(i, marks.size)])
-
-    check_agreement(marks[i - 1], marks[i])
-  }
+  for i in 1..marks.size { check_agreement(marks[i - 1], marks[i]) }
 }
 
 fn gather_marks(inventory: Inventory, cutoffs: Cutoffs) -> List<Mark> {

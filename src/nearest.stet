@@ -79,6 +79,7 @@ fn merge(spans: [Span]) -> List<Run> {
 
   var runs = List<Run>()
   for at, span in spans {
+    // The spans come in order of their starts, so only the last run can grow.
     invariant are_runs_of(runs, spans[..at])
     invariant at == 0 or every run in runs { run.start <= spans[at - 1].start }
 

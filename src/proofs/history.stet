@@ -11,16 +11,6 @@ proof fn cutoffs_are_marked(marks: [Mark], inventory: Inventory, cutoffs: Cutoff
   require are_in_order(marks), are_gathered(marks, inventory, cutoffs)
   claim every _, cutoff in cutoffs { cutoff == lineage.no_cutoff or marks.has(cutoff) }
 
-  prove every id, cutoff in cutoffs {
-    if inventory.branches.get(id) is some(branch)
-        and branch.fork is some(fork)
-        and (fork.mark.at <= cutoff.at or fork.mark.position < cutoff.position) {
-      inventory.records(id, fork.mark)
-        and bears_on(inventory, cutoffs, fork.mark)
-        and marks.has(fork.mark)
-    }
-  }
-
   prove every i in 1..cutoffs.size { marks.has(cutoffs.entry_list()[i].value) } by {
     lineage.cutoff_is_a_fork(cutoffs, inventory.branches, marks, i)
   }
@@ -48,8 +38,4 @@ proof fn snapshot_is_reached(
 
   cutoffs_are_marked(marks, inventory, cutoffs)
   prove inventory.records(snapshot.branch, snapshot.mark())
-  if keeps_instant(cutoffs, snapshot.branch, snapshot.finished_at) {
-    prove bears_on(inventory, cutoffs, snapshot.mark())
-    prove marks.has(snapshot.mark())
-  }
 }

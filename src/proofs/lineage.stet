@@ -15,13 +15,6 @@ pub proof fn cutoffs_are_exact(
   claim inherits_instant(branches, chosen, id, at, branches.size)
     == (cutoffs.get(id) is some(cutoff) and at <= cutoff.at)
 
-  entries = cutoffs.entry_list()
-  prove every i in 0..entries.size { branches.has(entries[i].key) } by {
-    if i + 1 < entries.size {
-      prove is_parent(entries[i + 1].key, entries[i + 1].value, entries[i], branches)
-    }
-  }
-
   no_more_than_the_branches(cutoffs, branches)
   exact_from(cutoffs, branches, 0, id, position, at)
 }
@@ -51,7 +44,6 @@ proof fn exact_from(
     == any i in generation..entries.size { entries[i].key == id and at <= entries[i].value.at }
 
   if generation + 1 < entries.size {
-    prove is_parent(entries[generation + 1].key, entries[generation + 1].value, heir, branches)
     exact_from(cutoffs, branches, generation + 1, id, position, at)
   }
 }
@@ -104,14 +96,5 @@ pub proof fn cutoff_is_a_fork(
 
   claim generation == 0 or marks.has(cutoffs.entry_list()[generation].value)
 
-  entries = cutoffs.entry_list()
-  if generation > 0 {
-    cutoff_is_a_fork(cutoffs, branches, marks, generation - 1)
-    prove is_parent(
-      entries[generation].key,
-      entries[generation].value,
-      entries[generation - 1],
-      branches,
-    )
-  }
+  if generation > 0 { cutoff_is_a_fork(cutoffs, branches, marks, generation - 1) }
 }

@@ -39,10 +39,6 @@ proof fn same_contradictions(past: Past, cutoffs: Cutoffs) {
   require is_cut_by(past, cutoffs),
     lineage.has_root(past.inventory.branches, past.chosen, past.inventory.branches.size)
   claim past.makes_sense() == history.is_consistent(past.inventory, cutoffs)
-
-  prove every mark: Mark {
-    past.touches(mark) == history.bears_on(past.inventory, cutoffs, mark)
-  }
 }
 
 proof fn same_marks(kept: History, past: Past, cutoffs: Cutoffs) {
@@ -109,7 +105,6 @@ proof fn same_recoverable(kept: History, past: Past, cutoffs: Cutoffs) {
       past.can_use(snapshot, at) == (snapshot.finished_at <= at)
     }
 
-    prove every change: Int { past.is_logged(change) == routes.holds(kept.spans, change) }
     if kept.position_covering(at) is some(goal) { prove past.is_goal(goal, at) }
   }
 }

@@ -65,10 +65,7 @@ proof fn covered_can_finish(routes: [Route], spans: [Span], start: Int, goal: In
   decreases max(goal - start, 0)
   claim any route in routes { route.from <= start }
 
-  if start < goal {
-    prove holds(spans, start)
-    covered_can_finish(routes, spans, start + 1, goal)
-  }
+  if start < goal { covered_can_finish(routes, spans, start + 1, goal) }
 }
 
 pub proof fn chain_is_covered(steps: [Span], spans: [Span], start: Int, goal: Int) {
