@@ -38,6 +38,7 @@ pub spec fn are_in_order(marks: [Mark]) -> Bool {
   }
 }
 
+// Whether the first mark is no further on than the second, unless it's later.
 pub spec fn agree(first: Mark, second: Mark) -> Bool {
   first.at > second.at or first.position <= second.position
 }
@@ -119,6 +120,7 @@ pub spec fn bears_on(inventory: Inventory, cutoffs: Cutoffs, mark: Mark) -> Bool
   }
 }
 
+// Whether no two marks that bear on the history contradict each other.
 pub spec fn is_consistent(inventory: Inventory, cutoffs: Cutoffs) -> Bool {
   every first: Mark {
     every second: Mark {

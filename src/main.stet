@@ -65,10 +65,14 @@ fn report_error(exit: Exit, message: Str) -> u8 {
 }
 
 fn main() -> u8 {
+  claim before answer(asked) {
+    any cli.read<Request>(_, _, _, _, _) returned given { identical(asked, given) }
+  }
+
   // Once there's an answer, the exit code is that answer's only if all of it was printed.
   claim every answer(_) returned answered {
     (exit, output) = answered
-    result == Exit.output_lost.code or (result == exit.code and io.printed() == output)
+    result == 3 or (result == exit.code and io.printed() == output)
   }
 
   request = cli.read<Request>("restore-route") catch e { return cli.report(e) }
