@@ -43,23 +43,51 @@ A time is RFC 3339, with `Z` or a numeric offset, and at most nine fractional di
 printed in UTC.
 
 ## What's proved
-These hold for the inventory as it was read, whenever the planner returns an answer.
+These hold for any inventory that the reader accepts, any branch and any target. They're the claims
+of `decide` in [src/restore.stet](src/restore.stet), which `main` calls, and
+[src/rules.stet](src/rules.stet) defines their terms.
+
+A *record* is a time and a position that a fork, a log or a snapshot gives. A branch's history has
+all of its own records, and each ancestor's up to the earliest instant that a restore in between
+went back to. The *goal* is the position of the history's first record at or after the target.
 
 - A plan's snapshot finished by the target.
 - A plan's snapshot and logs are in the inventory, belong to the chosen branch or an ancestor, and
   hold or replay nothing past any fork on the way to that branch.
-- A plan's logs join with no gap or overlap, and replay each change exactly once, from the snapshot's
-  start to the first position that the history records at or after the target. That's never short of
-  the snapshot's end. Gathering those records of positions and times is only tested.
-- If any snapshot and logs can do that, a plan is found. Its total is right, and none reads fewer bytes.
+- A plan's logs join with no gap or overlap, from the snapshot's start to the goal. That's never
+  short of the snapshot's end, or of any position that the history records by the target.
+- There's a plan exactly when such a snapshot has every change from its start to the goal in such
+  logs. Its total is right, and no other way to the goal reads fewer bytes. Of those that read as
+  many, none has a snapshot that finished later.
+- Otherwise the reason is the first in the table above that applies. Asking for an instant that's
+  offered gets a plan, and no nearer one on that side does. A side is null only if none on it does.
+- A branch is refused as bad input exactly when it doesn't lead back to a branch with no fork, or
+  two records contradict each other that are in its history by their time or their next change.
+- Deciding always ends, and never panics or overflows, though it could run out of memory.
+
+Around that:
+
+- An accepted time is the instant that Go returned for its text, and has at most nine fractional
+  digits. The planner is given no offset.
+- In an accepted inventory, no backup starts or finishes before its own branch's fork, and the sizes
+  add up to a 64-bit number.
+- A report is of the decision for the branch and the target on the command line. Once there is one,
+  all of it is printed, or the command exits with 3.
+
+The proofs take the inventory at its word. They can't tell whether a backup really holds what it
+lists, and they leave it to the restore to stop at the first change after the target.
 
 ## What's only tested
-- Reading times, and so that the offset makes no difference. The tests call the real Go library. The
-  planner only sees nanoseconds in UTC.
-- Reading the inventory, refusing a bad one and no other, passing each stage's result to the next,
-  and printing.
-- The reason for a refusal and the nearest instants, and that the inventory's order doesn't matter.
+- That Go reads a time rightly, and so that the offset makes no difference, and that other bad
+  times are refused. The tests call the real Go library, with every offset.
+- That the inventory which is read is the one in the file, and that a bad one is refused and no
+  other. Generated inventories are written out with random offsets and read back.
+- That the report's JSON says what was decided, and the other exit codes. Generated plans and
+  refusals are read back from what's printed.
+- That the inventory's order doesn't matter, even between backups that tie.
 - That a plan restores the right data. Tests simulate databases with random restores and lost logs,
   carry out the plan for every instant of every branch, and compare each answer with a slow model.
+
+The ranges of positions, sizes and instants are checked at run time, as each is read.
 
 Half a million logs across 336 branches take about 2 seconds and 250 MB.
