@@ -1,5 +1,5 @@
 import random
-import ./samples { backup, forked_inventory }
+import ./samples { backup, forked, forked_inventory }
 
 test "a plan may read as many bytes as an inventory can list" {
   var inventory = forked_inventory()
@@ -33,4 +33,25 @@ test "the inventory's order doesn't break a tie" (seed: u64) {
   rng.shuffle(edit inventory.snapshots)
   rng.shuffle(edit inventory.logs)
   expect decide(inventory, "retry", 30) == expected
+}
+
+// A second restore, of this parent, shows that "main" made no change from 20 to 22.
+fn twice_forked_inventory(parent: Str) -> Inventory {
+  var inventory = forked_inventory()
+  (id, branch) = forked("again", parent, 200, at: 22)
+  inventory.branches[id] = branch
+  inventory
+}
+
+test "a log isn't read if a restore shows that all of it came after the target" {
+  inventory = twice_forked_inventory(each("main", "retry"))
+  expect decide(inventory, each("again", "main", "retry"), 22) is :planned(found)
+    and found.steps.map(step => step.id) == ["main/a"]
+}
+
+test "an instant that a restore went back to doesn't need the log after it" {
+  var inventory = twice_forked_inventory(each("main", "retry"))
+  inventory.logs.retain(log => log.id != "main/b")
+  expect decide(inventory, "main", 22) is :planned(_)
+  expect decide(inventory, "main", 23) is :unrecoverable(_, offered) and offered.before == 22
 }
