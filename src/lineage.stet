@@ -11,7 +11,7 @@ pub type Cutoffs = Map<Text, Mark>
 // The chosen branch keeps all of its own changes.
 pub const no_cutoff = Mark { at: instant.end_of_time, position: Int.max_value() }
 
-// These three say what a branch inherited from the forks alone, and know nothing of cutoffs. Each
+// These four say what a branch inherited from the forks alone, and know nothing of cutoffs. Each
 // looks at `generations` branches at most, so that it ends even in a circle of forks.
 
 // Whether the branch and its ancestors are all listed, back to one that no restore made.
@@ -52,6 +52,22 @@ pub spec fn inherits_instant(
     and branch.fork is some(fork)
     and at <= fork.mark.at
     and inherits_instant(branches, fork.parent, id, at, generations - 1)
+}
+
+// Whether `id` and the chosen branch inherited all of their past until the instant from one branch.
+pub spec fn shares_instant(
+  branches: Map<Text, Branch>,
+  chosen: Str,
+  id: Str,
+  at: Instant,
+  generations: Int,
+) -> Bool {
+  if generations <= 0 { return false }
+  if inherits_instant(branches, chosen, id, at, branches.size) { return true }
+  branches.get(id) is some(branch)
+    and branch.fork is some(fork)
+    and at <= fork.mark.at
+    and shares_instant(branches, chosen, fork.parent, at, generations - 1)
 }
 
 // Whether each entry after the first is the parent of the one before, cut at the earliest fork yet.

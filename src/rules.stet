@@ -2,8 +2,8 @@
 // calls none of the planner's code.
 import ./history { Span, agree }
 import ./instant { Instant }
-import ./inventory { Backup, Inventory, Mark, Position }
-import ./lineage { has_root, inherits_instant, inherits_position }
+import ./inventory { Backup, Inventory, Mark, Position, has_fork_at }
+import ./lineage { has_root, inherits_instant, inherits_position, shares_instant }
 import ./routes { end_of }
 
 // One branch's view of an inventory.
@@ -19,10 +19,18 @@ pub spec fn Past.has_instant(self, branch: Str, at: Instant) -> Bool {
   inherits_instant(@inventory.branches, @chosen, branch, at, @inventory.branches.size)
 }
 
+// Whether a restore went back to this mark in the chosen branch's past, whichever branch it made.
+pub spec fn Past.was_restored_to(self, mark: Mark) -> Bool {
+  any branch: Text {
+    has_fork_at(@inventory.branches, branch, mark)
+      and shares_instant(@inventory.branches, @chosen, branch, mark.at, @inventory.branches.size)
+  }
+}
+
 // Whether the inventory says that the chosen branch, or an ancestor before its fork, was at the
 // mark.
 pub spec fn Past.has_mark(self, mark: Mark) -> Bool {
-  any branch: Text {
+  @was_restored_to(mark) or any branch: Text {
     @inventory.records(branch, mark) and @has_instant(branch, mark.at)
   }
 }
@@ -82,7 +90,7 @@ pub spec fn Past.can_restore(self, target: Instant) -> Bool {
 
 // Whether the mark's instant, or the change that follows it, is in the chosen branch's past.
 pub spec fn Past.touches(self, mark: Mark) -> Bool {
-  any branch: Text {
+  @was_restored_to(mark) or any branch: Text {
     @inventory.records(branch, mark)
       and (@has_instant(branch, mark.at) or @has_position(branch, mark.position + 1))
   }

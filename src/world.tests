@@ -84,8 +84,15 @@ fn World.shares_past(self, chosen: Str, branch: Str, until: Instant) -> Bool {
 // The first instant, from the target on, at which the inventory says where the chosen branch was.
 fn World.next_known_instant(self, chosen: Str, target: Instant) -> Instant? {
   backups = @inventory.snapshots + @inventory.logs
-  known = backups.map(backup => (backup.branch, backup.finished_at))
-    + @inventory.branches.filter_map((id, branch) => (id, (try branch.fork).mark.at))
+  var known = backups.map(backup => (backup.branch, backup.finished_at))
+
+  // A fork speaks for its own branch, and for each ancestor that had the same past until then.
+  for id, branch in @inventory.branches {
+    fork = branch.fork else continue
+    for other, _ in @inventory.branches {
+      if @shares_past(id, other, fork.mark.at) { known.push((other, fork.mark.at)) }
+    }
+  }
 
   known
     .filter(((id, at)) => at >= target and @shares_past(chosen, id, at))
@@ -161,6 +168,25 @@ type EventCount = Int where 0 <= it <= 40
 
 test "every answer is right, in any world" (seed: u64, events: EventCount) {
   _ = World.play(seed, events).check()
+}
+
+fn World.bytes_planned(self, branch: Str, target: Instant) -> Int? {
+  if restore.decide(@inventory, branch, target) is :planned(found) { found.bytes } else { none }
+}
+
+// This needs no model, so it can't share a mistake with one.
+test "until its fork, a branch is as cheap to restore as its parent" (
+  seed: u64,
+  events: EventCount,
+) {
+  world = World.play(seed, events)
+  for id, branch in world.inventory.branches {
+    fork = branch.fork else continue
+    for nanos in 0..=Int(i128(fork.mark.at)) {
+      target = Instant(nanos)
+      expect world.bytes_planned(fork.parent, target) == world.bytes_planned(id, target)
+    }
+  }
 }
 
 test "the worlds reach every kind of answer" {
