@@ -10,7 +10,8 @@ SPEC.md is a brief, so these were decided without the owner.
 - **What does a branch hold between the instant it was restored to and the day the restore ran?**
   The database as it was at the fork. What its parent did in that time is abandoned.
 - **What if the inventory's times and positions contradict each other?** If that's in the chosen
-  branch's history, the command refuses to answer, since it can't tell which entry is wrong.
+  branch's history, the command refuses to answer, since it can't tell which entry is wrong. So
+  a fork that contradicts its parent stops the parent's restores too, until the entry is mended.
 
 ## Rules that must always hold
 1. My restore never starts from a snapshot that finished after the instant I asked for.

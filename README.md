@@ -49,7 +49,8 @@ of `decide` in [src/restore.stet](src/restore.stet), which `main` calls, and
 
 A *record* is a time and a position that a fork, a log or a snapshot gives. A branch's history has
 all of its own records, and each ancestor's up to the earliest instant that a restore in between
-went back to. The *goal* is the position of the history's first record at or after the target.
+went back to. It also has the fork of any other restore to an instant in that past, such as a
+child's. The *goal* is the position of the history's first record at or after the target.
 
 - A plan's snapshot finished by the target.
 - A plan's snapshot and logs are in the inventory, belong to the chosen branch or an ancestor, and

@@ -7,6 +7,7 @@ import ./inventory {
   Backup, Branch, ByteCount, Invalid, Inventory, Mark, Position, has_backup_at, has_fork_at,
 }
 import ./lineage { Cutoffs, is_lineage }
+import ./relatives { is_shared_fork }
 
 // Some of one log's changes. Using any of them means reading all of the log's bytes.
 pub data Span is Json { id: Text, branch: Text, start: Position, end: Position, bytes: ByteCount }
@@ -93,16 +94,19 @@ pub spec fn are_kept_spans(spans: [Span], inventory: Inventory, cutoffs: Cutoffs
     }
 }
 
-// Whether these are all of the marks from before the cutoffs' instants, and none is past a cutoff
-// in time or in position.
+// Whether these are all of the shared forks and the marks from before the cutoffs' instants, and
+// none is past a cutoff in time or in position.
 pub spec fn are_kept_marks(marks: [Mark], inventory: Inventory, cutoffs: Cutoffs) -> Bool {
   (every mark in marks {
-    any branch: Text {
+    is_shared_fork(mark, inventory.branches, cutoffs) or any branch: Text {
       inventory.records(branch, mark)
         and keeps_instant(cutoffs, branch, mark.at)
         and keeps(cutoffs, branch, mark.position)
     }
   })
+    and (every mark: Mark {
+      if is_shared_fork(mark, inventory.branches, cutoffs) { marks.has(mark) }
+    })
     and every branch: Text {
       every mark: Mark {
         if inventory.records(branch, mark) and keeps_instant(cutoffs, branch, mark.at) {
@@ -112,9 +116,10 @@ pub spec fn are_kept_marks(marks: [Mark], inventory: Inventory, cutoffs: Cutoffs
     }
 }
 
-// Whether the mark is before its branch's cutoff by either its instant or its next change.
+// Whether the mark is a shared fork, or is before its branch's cutoff by either its instant or its
+// next change.
 pub spec fn bears_on(inventory: Inventory, cutoffs: Cutoffs, mark: Mark) -> Bool {
-  any branch: Text {
+  is_shared_fork(mark, inventory.branches, cutoffs) or any branch: Text {
     inventory.records(branch, mark)
       and (keeps_instant(cutoffs, branch, mark.at) or keeps(cutoffs, branch, mark.position + 1))
   }
@@ -194,6 +199,7 @@ fn is_kept(mark: Mark, branch: Str, cutoffs: Cutoffs) -> Bool {
 }
 
 fn kept_marks(inventory: Inventory, cutoffs: Cutoffs) -> List<Mark> {
+  proved require is_lineage(cutoffs, inventory.branches)
   claim succeeds == is_consistent(inventory, cutoffs)
   claim if succeeds {
     are_in_order(result) and are_gathered(result, inventory, cutoffs)
@@ -219,9 +225,11 @@ fn check_marks(marks: [Mark]) {
 }
 
 fn gather_marks(inventory: Inventory, cutoffs: Cutoffs) -> List<Mark> {
+  proved require is_lineage(cutoffs, inventory.branches)
   claim are_gathered(result, inventory, cutoffs)
 
   var marks = fork_marks(inventory.branches, cutoffs)
+  marks.append(relatives.shared_forks(inventory.branches, cutoffs))
   marks.append(backup_marks(inventory.snapshots, cutoffs))
   marks.append(backup_marks(inventory.logs, cutoffs))
   marks

@@ -47,11 +47,11 @@ test "two positions at one instant are refused" {
   expect history_of(inventory, "main") fails Invalid { .. }
 }
 
-test "a fork that contradicts its parent is refused, but only for its own history" {
+test "a fork that contradicts its parent is refused, but only in histories that have its instant" {
   var inventory = forked_inventory()
   (id, branch) = forked("odd", "main", each(150, 350), at: 35)
   inventory.branches[id] = branch
   inventory.logs.push(backup("main/e", 300, 360, at: 34))
-  expect history_of(inventory, "odd") fails Invalid { .. }
+  expect history_of(inventory, each("odd", "main")) fails Invalid { .. }
   expect history_of(inventory, "retry").spans.size == 3
 }

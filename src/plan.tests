@@ -25,7 +25,7 @@ test "a snapshot can be used from the nanosecond that it finishes" {
   expect summary(forked_inventory(), "main", 9) == "no_snapshot"
   expect summary(forked_inventory(), "main", 10) == "main/early, main/a 90-100: 1010"
   expect summary(forked_inventory(), "main", 25)
-    == "main/early, main/a 90-200, main/b 200-260: 1020"
+    == "main/early, main/a 90-200, main/b 200-250: 1020"
   expect summary(forked_inventory(), "main", 26) == "main/straddling, main/b 240-260: 510"
 }
 

@@ -1,0 +1,103 @@
+// Why spreading down from the ancestors finds just the past that each relative shares.
+part of relatives
+
+spec fn is_child_of(parent: Str, child: Child, branches: Map<Text, Branch>) -> Bool {
+  branches.get(child.id) is some(branch)
+    and branch.fork is some(fork)
+    and fork.parent == parent
+    and fork.mark.at == child.restored_to
+}
+
+spec fn starts_with(pasts: SharedPasts, cutoffs: Cutoffs) -> Bool {
+  pasts.size >= cutoffs.size and every i in 0..cutoffs.size {
+    pasts.entry_list()[i].key == cutoffs.entry_list()[i].key
+      and pasts.entry_list()[i].value == cutoffs.entry_list()[i].value.at
+  }
+}
+
+// Whether the cutoffs come first, and each later entry is the child of an earlier one.
+spec fn grew_from(pasts: SharedPasts, cutoffs: Cutoffs, branches: Map<Text, Branch>) -> Bool {
+  entries = pasts.entry_list()
+  starts_with(pasts, cutoffs) and every i in cutoffs.size..entries.size {
+    branches.get(entries[i].key) is some(branch) and branch.fork is some(fork) and any j in 0..i {
+      entries[j].key == fork.parent and entries[i].value == min(entries[j].value, fork.mark.at)
+    }
+  }
+}
+
+// Whether every child of the first `visited` entries has an entry too.
+spec fn has_children(pasts: SharedPasts, visited: Int, branches: Map<Text, Branch>) -> Bool {
+  visited <= pasts.size and every id, branch in branches {
+    every i in 0..visited {
+      if branch.fork is some(fork) and fork.parent == pasts.entry_list()[i].key { pasts.has(id) }
+    }
+  }
+}
+
+proof fn all_are_branches(pasts: SharedPasts, branches: Map<Text, Branch>, cutoffs: Cutoffs) {
+  require is_lineage(cutoffs, branches), grew_from(pasts, cutoffs, branches)
+  claim pasts.size <= branches.size
+
+  pigeonhole(pasts.entry_list(), entry => entry.key, branches.keys())
+}
+
+proof fn pasts_are_exact(pasts: SharedPasts, branches: Map<Text, Branch>, cutoffs: Cutoffs) {
+  require is_lineage(cutoffs, branches)
+  require grew_from(pasts, cutoffs, branches), has_children(pasts, pasts.size, branches)
+  claim every id: Text {
+    every at: Instant {
+      is_shared(pasts, id, at)
+        == shares_instant(branches, cutoffs.entry_list()[0].key, id, at, branches.size)
+    }
+  } by {
+    all_are_branches(pasts, branches, cutoffs)
+    none_is_missed(pasts, branches, cutoffs, id, at, branches.size)
+    if pasts.position(id) is some(index) {
+      entry_is_shared(pasts, branches, cutoffs, index, at, branches.size)
+    }
+  }
+}
+
+proof fn entry_is_shared(
+  pasts: SharedPasts,
+  branches: Map<Text, Branch>,
+  cutoffs: Cutoffs,
+  index: Int,
+  at: Instant,
+  generations: Int,
+) {
+  require is_lineage(cutoffs, branches), grew_from(pasts, cutoffs, branches)
+  require 0 <= index < pasts.size, index < generations
+  decreases index
+
+  spec chosen = cutoffs.entry_list()[0].key
+  spec entry = pasts.entry_list()[index]
+  claim if at <= entry.value { shares_instant(branches, chosen, entry.key, at, generations) }
+
+  if index < cutoffs.size {
+    lineage.cutoffs_are_exact(cutoffs, branches, chosen, entry.key, 0, at)
+  } else if branches.get(entry.key)?.fork is some(fork)
+      and pasts.position(fork.parent) is some(parent) {
+    entry_is_shared(pasts, branches, cutoffs, parent, at, generations - 1)
+  }
+}
+
+proof fn none_is_missed(
+  pasts: SharedPasts,
+  branches: Map<Text, Branch>,
+  cutoffs: Cutoffs,
+  id: Str,
+  at: Instant,
+  generations: Int,
+) {
+  require is_lineage(cutoffs, branches)
+  require grew_from(pasts, cutoffs, branches), has_children(pasts, pasts.size, branches)
+
+  spec chosen = cutoffs.entry_list()[0].key
+  claim if shares_instant(branches, chosen, id, at, generations) { is_shared(pasts, id, at) }
+
+  lineage.cutoffs_are_exact(cutoffs, branches, chosen, id, 0, at)
+  if generations > 0 and branches.get(id)?.fork is some(fork) {
+    none_is_missed(pasts, branches, cutoffs, fork.parent, at, generations - 1)
+  }
+}

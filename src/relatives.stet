@@ -1,0 +1,112 @@
+// Finds the restores that went back to an instant in the chosen branch's past. Each says where that
+// branch was at the time, even if it made a child, a sibling or a more distant relative.
+part proofs/relatives
+
+import ./instant { Instant }
+import ./inventory { Branch, Mark, has_fork_at }
+import ./lineage { Cutoffs, is_lineage, shares_instant }
+
+// For each of the chosen branch's relatives, the instant until which they had the same past.
+type SharedPasts = Map<Text, Instant>
+
+data Child { id: Text, restored_to: Instant }
+
+// Whether the mark is a fork in the past of the branch whose cutoffs these are.
+pub spec fn is_shared_fork(mark: Mark, branches: Map<Text, Branch>, cutoffs: Cutoffs) -> Bool {
+  cutoffs.size > 0 and any id: Text {
+    has_fork_at(branches, id, mark)
+      and shares_instant(branches, cutoffs.entry_list()[0].key, id, mark.at, branches.size)
+  }
+}
+
+pub fn shared_forks(branches: Map<Text, Branch>, cutoffs: Cutoffs) -> List<Mark> {
+  proved require is_lineage(cutoffs, branches)
+  claim every mark: Mark { result.has(mark) == is_shared_fork(mark, branches, cutoffs) }
+
+  pasts = find_shared_pasts(branches, cutoffs)
+  proof pasts_are_exact(pasts, branches, cutoffs)
+  forks_within(pasts, branches)
+}
+
+fn forks_within(pasts: SharedPasts, branches: Map<Text, Branch>) -> List<Mark> {
+  claim every mark in result {
+    any id, _ in branches {
+      has_fork_at(branches, id, mark) and is_shared(pasts, id, mark.at)
+    }
+  }
+
+  claim every id, branch in branches {
+    if branch.fork is some(fork) and is_shared(pasts, id, fork.mark.at) { result.has(fork.mark) }
+  }
+
+  var marks = List<Mark>()
+  for id, branch in branches {
+    if branch.fork is some(fork) and is_shared(pasts, id, fork.mark.at) { marks.push(fork.mark) }
+  }
+
+  marks
+}
+
+fn is_shared(pasts: SharedPasts, id: Str, at: Instant) -> Bool {
+  pasts.get(id) is some(until) and at <= until
+}
+
+// Spreads down from the chosen branch and its ancestors, so that each relative is visited once.
+fn find_shared_pasts(branches: Map<Text, Branch>, cutoffs: Cutoffs) -> SharedPasts {
+  proved require is_lineage(cutoffs, branches)
+  claim grew_from(result, cutoffs, branches) and has_children(result, result.size, branches)
+
+  children = children_by_parent(branches)
+  var pasts = Map.of(cutoffs.entry_list(), cutoff => (cutoff.key, cutoff.value.at)), visited = 0
+  while visited < pasts.size {
+    decreases branches.size - visited
+    invariant 0 <= visited <= pasts.size
+    invariant grew_from(pasts, cutoffs, branches) and has_children(pasts, visited, branches)
+
+    proof all_are_branches(pasts, branches, cutoffs)
+    if children.get(pasts.key_at(visited)) is some(found) {
+      add_children(edit pasts, found, pasts.value_at(visited))
+    }
+
+    visited += 1
+  }
+
+  pasts
+}
+
+fn add_children(edit pasts: SharedPasts, children: [Child], until: Instant) {
+  claim pasts.size >= (old pasts).size
+  claim every i in 0..(old pasts).size { pasts.entry_list()[i] == (old pasts).entry_list()[i] }
+  claim every i in (old pasts).size..pasts.size {
+    entry = pasts.entry_list()[i]
+    any child in children {
+      entry.key == child.id and entry.value == min(until, child.restored_to)
+    }
+  }
+
+  claim every child in children { pasts.has(child.id) }
+
+  for child in children {
+    if not pasts.has(child.id) { pasts[child.id] = min(until, child.restored_to) }
+  }
+}
+
+fn children_by_parent(branches: Map<Text, Branch>) -> Map<Text, List<Child>> {
+  claim every parent, children in result {
+    every child in children { is_child_of(parent, child, branches) }
+  }
+
+  claim every id, branch in branches {
+    if branch.fork is some(fork) {
+      result.get(fork.parent) is some(children) and any child in children { child.id == id }
+    }
+  }
+
+  var children = Map<Text, List<Child>>()
+  for id, branch in branches {
+    fork = branch.fork else continue
+    children.get_or_insert(fork.parent, []).push(Child { id, restored_to: fork.mark.at })
+  }
+
+  children
+}
