@@ -55,3 +55,16 @@ test "an instant that a restore went back to doesn't need the log after it" {
   expect decide(inventory, "main", 22) is :planned(_)
   expect decide(inventory, "main", 23) is :unrecoverable(_, offered) and offered.before == 22
 }
+
+// "main/late" is listed at the fork's position, but "main/b" shows that "main" had left it by then.
+test "a snapshot isn't used once its branch had made an abandoned change" {
+  var inventory = forked_inventory()
+  inventory.snapshots.push(backup("main/late", 250, 250, at: 45, bytes: 1))
+  expect decide(inventory, "retry", 50) is :planned(found) and found.snapshot.id == "main/early"
+}
+
+test "a snapshot from after the fork is used if its branch was idle until then" {
+  var inventory = forked_inventory()
+  inventory.snapshots = [backup("main/late", 250, 250, at: 29)]
+  expect decide(inventory, "retry", 50) is :planned(found) and found.snapshot.id == "main/late"
+}
