@@ -36,6 +36,15 @@ pub spec fn Inventory.records(self, branch: Str, mark: Mark) -> Bool {
     or has_backup_at(@logs, branch, mark)
 }
 
+// Whether one of the branch's backups, or a restore from it, says that it was at the mark.
+pub spec fn Inventory.saw(self, branch: Str, mark: Mark) -> Bool {
+  has_backup_at(@snapshots, branch, mark)
+    or has_backup_at(@logs, branch, mark)
+    or any _, child in @branches {
+      child.fork is some(fork) and fork.parent == branch and fork.mark == mark
+    }
+}
+
 pub spec fn has_fork_at(branches: Map<Text, Branch>, id: Str, mark: Mark) -> Bool {
   branches.get(id) is some(branch) and branch.fork is some(fork) and fork.mark == mark
 }

@@ -44,11 +44,20 @@ pub spec fn Past.is_goal(self, goal: Int, target: Instant) -> Bool {
   }
 }
 
-// Whether the snapshot is listed, finished by the target, and holds nothing that was abandoned.
+// Whether the branch is known to have made an abandoned change by this instant.
+pub spec fn Past.had_diverged(self, branch: Str, at: Instant) -> Bool {
+  any mark: Mark {
+    @inventory.saw(branch, mark) and mark.at <= at and not @has_position(branch, mark.position)
+  }
+}
+
+// Whether the snapshot is listed, finished by the target, and holds nothing that was abandoned,
+// going by either its position or its time.
 pub spec fn Past.can_use(self, snapshot: Backup, target: Instant) -> Bool {
   @inventory.snapshots.has(snapshot)
     and snapshot.finished_at <= target
     and @has_position(snapshot.branch, snapshot.end)
+    and not @had_diverged(snapshot.branch, snapshot.finished_at)
 }
 
 // Whether the step is a part of a listed log, and replays nothing that was abandoned.
