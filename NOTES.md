@@ -28,6 +28,7 @@ SPEC.md is a brief, so these were decided without the owner.
 - An instant after the last one that the history records is refused, even if the database was idle.
 - A snapshot on a child or a sibling of the chosen branch is never used, even if it's the same data.
 - An ancestor's snapshot that finished after the fork can be used if the ancestor had made no change since.
+  If the ancestor's backups, or a restore from it, show that it had, the snapshot is passed over.
 - A restore may go back to before its parent's own fork. It then keeps none of the parent's changes.
 - A backup that starts or finishes before its own branch's fork is refused.
 - Unknown fields, unknown branches, and an id that's repeated among the branches, or among one

@@ -52,7 +52,8 @@ all of its own records, and each ancestor's up to the earliest instant that a re
 went back to. It also has the fork of any other restore to an instant in that past, such as a
 child's. The *goal* is the position of the history's first record at or after the target.
 
-- A plan's snapshot finished by the target.
+- A plan's snapshot finished by the target. No backup of the snapshot's branch, and no restore from
+  that branch, shows that an abandoned change had been made when it finished.
 - A plan's snapshot and logs are in the inventory, belong to the chosen branch or an ancestor, and
   hold or replay nothing past any fork on the way to that branch.
 - A plan's logs join with no gap or overlap, from the snapshot's start to the goal. That's never

@@ -2,6 +2,7 @@
 part proofs/history
 
 import json { Json }
+import ./divergence { has_diverged, was_past_cutoff }
 import ./instant { Instant }
 import ./inventory {
   Backup, Branch, ByteCount, Invalid, Inventory, Mark, Position, has_backup_at, has_fork_at,
@@ -68,6 +69,11 @@ pub spec fn is_kept_part(span: Span, log: Backup, cutoffs: Cutoffs) -> Bool {
     and span.end == min(log.end, cutoff.position)
 }
 
+pub spec fn is_kept_snapshot(snapshot: Backup, inventory: Inventory, cutoffs: Cutoffs) -> Bool {
+  keeps(cutoffs, snapshot.branch, snapshot.end)
+    and not was_past_cutoff(inventory, cutoffs, snapshot.branch, snapshot.finished_at)
+}
+
 // Whether these are all of the snapshots that were kept, and none that was abandoned.
 pub spec fn are_kept_snapshots(
   snapshots: [Backup],
@@ -75,10 +81,10 @@ pub spec fn are_kept_snapshots(
   cutoffs: Cutoffs,
 ) -> Bool {
   (every snapshot in snapshots {
-    inventory.snapshots.has(snapshot) and keeps(cutoffs, snapshot.branch, snapshot.end)
+    inventory.snapshots.has(snapshot) and is_kept_snapshot(snapshot, inventory, cutoffs)
   })
     and every snapshot in inventory.snapshots {
-      if keeps(cutoffs, snapshot.branch, snapshot.end) { snapshots.has(snapshot) }
+      if is_kept_snapshot(snapshot, inventory, cutoffs) { snapshots.has(snapshot) }
     }
 }
 
@@ -163,7 +169,13 @@ pub fn History.of(inventory: Inventory, cutoffs: Cutoffs) -> History {
 fn kept_snapshots(inventory: Inventory, cutoffs: Cutoffs) -> List<Backup> {
   claim are_kept_snapshots(result, inventory, cutoffs) and are_by_finish(result)
 
-  var snapshots = inventory.snapshots.filter(snapshot => is_whole_kept(snapshot, cutoffs))
+  // One that finished after an abandoned change may hold it, whatever position it's listed at.
+  divergences = divergence.find(inventory, cutoffs)
+  var snapshots = inventory.snapshots.filter(snapshot => {
+    is_whole_kept(snapshot, cutoffs)
+      and not has_diverged(divergences, snapshot.branch, snapshot.finished_at)
+  })
+
   snapshots.sort_by(snapshot => (snapshot.finished_at, snapshot.branch[..], snapshot.id[..]))
   snapshots
 }

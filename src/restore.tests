@@ -68,3 +68,11 @@ test "a snapshot from after the fork is used if its branch was idle until then" 
   inventory.snapshots = [backup("main/late", 250, 250, at: 29)]
   expect decide(inventory, "retry", 50) is :planned(found) and found.snapshot.id == "main/late"
 }
+
+test "a restore from a branch shows that it had made an abandoned change too" {
+  var inventory = forked_inventory()
+  inventory.snapshots = [backup("main/late", 250, 250, at: 29)]
+  (id, branch) = forked("sibling", "main", 251, at: each(26, 29))
+  inventory.branches[id] = branch
+  expect decide(inventory, "retry", 50) is :unrecoverable(:no_snapshot, _)
+}
