@@ -41,3 +41,16 @@ last=$(sed -n 's/.*"nearest_before": "\(.*\)".*/\1/p' out)
 "$PROGRAM" inventory --branch "$branch" --target "$last" > out
 grep -q "\"total_bytes\": $((1000 + days * 12 * (500 + 600)))," out
 test "$(grep -c '"end"' out)" = $((days * 12 * 61))
+
+# Each of many restores goes back to the same instant from the branch before, so all speak for b0.
+awk 'BEGIN {
+  print "{\"branches\":["
+  for (n = 100000; n > 0; n--)
+    printf "{\"id\":\"b%d\",\"fork\":{\"parent\":\"b%d\",\"position\":0,\"restored_to\":\"%s\"}},\n",
+      n, n - 1, "2001-01-02T00:00:00Z"
+  print "{\"id\":\"b0\"}],\"logs\":[],\"snapshots\":[{\"id\":\"first\",\"branch\":\"b0\","
+  print "\"start\":0,\"end\":0,\"finished_at\":\"2001-01-01T00:00:00Z\",\"bytes\":1000}]}"
+}' > inventory
+
+"$PROGRAM" inventory --branch b0 --target 2001-01-02T00:00:00Z > out
+grep -q '"total_bytes": 1000,' out
