@@ -75,6 +75,8 @@ Around that:
   add up to a 64-bit number.
 - A report is of the decision for the branch and the target on the command line. Once there is one,
   all of it is printed, or the command exits with 3.
+- The inventory that's named on the command line is opened, and all that's read is parsed.
+- If a command line is accepted but gets no report, the command exits with 2, unless it crashes.
 
 The proofs take the inventory at its word. They can't tell whether a backup really holds what it
 lists, and they leave it to the restore to stop at the first change after the target.
@@ -82,10 +84,10 @@ lists, and they leave it to the restore to stop at the first change after the ta
 ## What's only tested
 - That Go reads a time rightly, and so that the offset makes no difference, and that other bad
   times are refused. The tests call the real Go library, with every offset.
-- That the inventory which is read is the one in the file, and that a bad one is refused and no
+- That an inventory's JSON is read as it was written, and that a bad one is refused and no
   other. Generated inventories are written out with random offsets and read back.
-- That the report's JSON says what was decided, and the other exit codes. Generated plans and
-  refusals are read back from what's printed.
+- That the report's JSON says what was decided, and that 0 and 1 are the right way round. Generated
+  plans and refusals are read back from what's printed.
 - That the inventory's order doesn't matter, even between backups that tie.
 - That a plan restores the right data. Tests simulate databases with random restores and lost logs,
   carry out the plan for every instant of every branch, and compare each answer with a slow model.

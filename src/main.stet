@@ -44,6 +44,13 @@ fn answer(request: Request) -> (Exit, Text) {
     }
   }
 
+  // The inventory is parsed from all that was read of the requested file.
+  claim before io.reader_or_stdin(path) { identical(path, request.inventory.path()) }
+  claim before Inventory.parse(parsed) {
+    io.reader_or_stdin returned _
+      and any io.Reader.read_all(_, _) returned source { parsed == source }
+  }
+
   target = instant.parse(request.target) catch problem {
     fail Invalid { message: "--target: {json.quote(request.target)} {problem.message}" }
   }
@@ -68,6 +75,11 @@ fn main() -> u8 {
   claim before answer(asked) {
     any cli.read<Request>(_, _, _, _, _) returned given { identical(asked, given) }
   }
+
+  // A request is never skipped, and one that's refused can't be taken for a plan or a gap.
+  claim cli.read<Request> called
+  claim after cli.read<Request>(_, _, _, _, _) returned _ { answer called }
+  claim if answer failed _ { result == 2 }
 
   // Once there's an answer, the exit code is that answer's only if all of it was printed.
   claim every answer(_) returned answered {
