@@ -12,6 +12,13 @@ SPEC.md is a brief, so these were decided without the owner.
 - **What if the inventory's times and positions contradict each other?** If that's in the chosen
   branch's history, the command refuses to answer, since it can't tell which entry is wrong. So
   a fork that contradicts its parent stops the parent's restores too, until the entry is mended.
+- **What if an ancestor's records contradict each other only after the fork?** The child isn't
+  refused, and the ancestor's logs are still replayed up to the fork. Refusing would be more careful,
+  but a bad entry among the abandoned backups would then stop every restore.
+- **May a plan use a snapshot on a child or a sibling of the chosen branch?** No, even if that branch
+  had made no change, so that the data is the same. Using it could save bytes, or rescue an instant.
+- **Should a repeated `--target` or `--branch` be refused?** It isn't. The last one counts, and the
+  report names it.
 
 ## Rules that must always hold
 1. My restore never starts from a snapshot that finished after the instant I asked for.
@@ -26,7 +33,6 @@ SPEC.md is a brief, so these were decided without the owner.
 - A log counts for all of its bytes, however little of it is replayed.
 - Of equally cheap plans, the one whose snapshot finished last wins. The inventory's order never decides.
 - An instant after the last one that the history records is refused, even if the database was idle.
-- A snapshot on a child or a sibling of the chosen branch is never used, even if it's the same data.
 - An ancestor's snapshot that finished after the fork can be used if the ancestor had made no change since.
   If the ancestor's backups, or a restore from it, show that it had, the snapshot is passed over.
 - A restore may go back to before its parent's own fork. It then keeps none of the parent's changes.
@@ -34,5 +40,6 @@ SPEC.md is a brief, so these were decided without the owner.
 - Unknown fields, unknown branches, and an id that's repeated among the branches, or among one
   branch's logs or its snapshots, are refused. So is a circle of forks, if the chosen branch leads into it.
 - Positions and sizes are from 0 to 2^63 - 1, and all the sizes together have to fit in that too.
-- As in Go, a time may have a comma before its fraction or a one-digit hour, but no leap second.
-  Unlike in Go, an offset is at most 23:59, and the instant has to be in the years 0 to 9999 in UTC.
+- As in Go, a time may have a comma before its fraction or a one-digit hour, but no leap second,
+  and no lowercase `t` or `z`. Unlike in Go, an offset is at most 23:59, and the instant has to be in
+  the years 0 to 9999 in UTC.

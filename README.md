@@ -65,6 +65,7 @@ child's. The *goal* is the position of the history's first record at or after th
   offered gets a plan, and no nearer one on that side does. A side is null only if none on it does.
 - A branch is refused as bad input exactly when it doesn't lead back to a branch with no fork, or
   two records contradict each other that are in its history by their time or their next change.
+  The fork of a child or of a side branch counts only by its time.
 - Deciding always ends, and never panics or overflows, though it could run out of memory.
 
 Around that:
