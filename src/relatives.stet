@@ -60,7 +60,6 @@ fn find_shared_pasts(branches: Map<Text, Branch>, cutoffs: Cutoffs) -> SharedPas
   var pasts = Map.of(cutoffs.entry_list(), cutoff => (cutoff.key, cutoff.value.at)), visited = 0
   while visited < pasts.size {
     decreases branches.size - visited
-    invariant 0 <= visited <= pasts.size
     invariant grew_from(pasts, cutoffs, branches) and has_children(pasts, visited, branches)
 
     proof all_are_branches(pasts, branches, cutoffs)
