@@ -1,24 +1,7 @@
 # Notes
 
 ## Open questions
-SPEC.md is a brief, so these were decided without the owner.
-
-- **Is a change made exactly at the target restored?** Yes, to match a snapshot that finishes exactly
-  at the target. To leave out a mistake, ask for an earlier instant than the mistake's own.
-- **How many fractional digits are too many?** More than nine, which Go would drop silently. They
-  are refused even if they're zeros.
-- **What does a branch hold between the instant it was restored to and the day the restore ran?**
-  The database as it was at the fork. What its parent did in that time is abandoned.
-- **What if the inventory's times and positions contradict each other?** If that's in the chosen
-  branch's history, the command refuses to answer, since it can't tell which entry is wrong. So
-  a fork that contradicts its parent stops the parent's restores too, until the entry is mended.
-- **What if an ancestor's records contradict each other only after the fork?** The child isn't
-  refused, and the ancestor's logs are still replayed up to the fork. Refusing would be more careful,
-  but a bad entry among the abandoned backups would then stop every restore.
-- **May a plan use a snapshot on a child or a sibling of the chosen branch?** No, even if that branch
-  had made no change, so that the data is the same. Using it could save bytes, or rescue an instant.
-- **Should a repeated `--target` or `--branch` be refused?** It isn't. The last one counts, and the
-  report names it.
+None.
 
 ## Rules that must always hold
 1. My restore never starts from a snapshot that finished after the instant I asked for.
@@ -26,17 +9,40 @@ SPEC.md is a brief, so these were decided without the owner.
 3. No change is lost or applied twice: the logs join with no gaps from the snapshot to my instant.
 4. I get exactly the same plan whichever offset an instant is written with, and a time that could
    be misread is refused.
-5. If my instant can be restored, I get a plan, and no other plan reads fewer bytes.
-6. If it can't, the instants that I'm offered can be restored, and none that can is nearer.
+5. If the rules below let my instant be restored, I get a plan, and none that they allow reads fewer bytes.
+6. If they don't, the instants that I'm offered get a plan, and none that does is nearer, to the nanosecond.
+7. If each backup really finished within its error, and the inventory is otherwise true, it's never
+   refused for its times, and rules 1 to 3 hold wherever in their ranges the true times lie.
 
 ## Other rules
+A backup finished from its *earliest* to its *latest*: `finished_at` minus and plus its `time_error_ms`.
+Those may be outside the years 0 to 9999. A fork's are both its `restored_to`.
+
+- A snapshot has finished by the target only if its latest is at or before the target.
+- The goal is the lowest position among the history's records whose earliest is at or after the target.
+  With no such record the instant is refused, even if the database was idle.
+- A change made exactly at the target is restored. To leave out a mistake, ask for an earlier instant.
 - A log counts for all of its bytes, however little of it is replayed.
-- Of equally cheap plans, the one whose snapshot finished last wins. The inventory's order never decides.
-- An instant after the last one that the history records is refused, even if the database was idle.
-- An ancestor's snapshot that finished after the fork can be used if the ancestor had made no change since.
-  If the ancestor's backups, or a restore from it, show that it had, the snapshot is passed over.
+- Of equally cheap plans, the one whose snapshot is listed as finishing last wins, and the report prints
+  that listed time. The inventory's order never decides.
+- From the instant that a branch was restored to until the restore ran, it holds the database as it was
+  at the fork. What its parent did in that time is abandoned.
 - A restore may go back to before its parent's own fork. It then keeps none of the parent's changes.
-- A backup that starts or finishes before its own branch's fork is refused.
+- An ancestor's backup is a record of the history if its latest is at or before the earliest instant that
+  a restore in between went back to, or its `end` is below the lowest position of those forks.
+- An ancestor's snapshot whose `end` isn't past the fork can be used, even if it finished after the fork.
+  It's passed over only if a backup of that ancestor, or a restore from it, shows an abandoned change and
+  has its latest at or before the snapshot's earliest.
+- A plan never uses a snapshot on a child or a sibling of the chosen branch, even one that had made no change.
+- Two records contradict each other only if one has the higher position, and its latest is at or before
+  the other's earliest. If both are in the chosen branch's history, the command exits with 2. So a fork
+  that contradicts its parent stops the parent's restores too, until the entry is mended.
+- That message names both entries: a log or a snapshot by its kind, id and branch, and a fork by its
+  branch. Of several pairs, the inventory's order never decides which.
+- If an ancestor's records contradict each other only after the fork, the child isn't refused, and the
+  ancestor's logs are still replayed up to the fork.
+- A backup is refused if it starts before its own branch's fork, or its latest is before `restored_to`.
+- If `--target` or `--branch` is repeated, the last one counts, and the report names it.
 - Unknown fields, unknown branches, and an id that's repeated among the branches, or among one
   branch's logs or its snapshots, are refused. So is a circle of forks, if the chosen branch leads into it.
 - Positions and sizes are from 0 to 2^63 - 1, and all the sizes together have to fit in that too.
