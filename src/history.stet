@@ -2,6 +2,7 @@
 part proofs/history
 
 import json { Json }
+import ./contradiction { Contradiction }
 import ./divergence { has_diverged, was_past_cutoff }
 import ./instant { Instant }
 import ./inventory {
@@ -206,7 +207,7 @@ fn kept_span(log: Backup, cutoffs: Cutoffs) -> Span? {
 // An ancestor that sat idle at the fork's position says nothing of what its child did meanwhile, so
 // that mark is dropped too. One that's past the fork only in time or only in position contradicts
 // the fork, and is kept so that it's reported.
-fn is_kept(mark: Mark, branch: Str, cutoffs: Cutoffs) -> Bool {
+pub fn is_kept(mark: Mark, branch: Str, cutoffs: Cutoffs) -> Bool {
   cutoffs.get(branch) is some(cutoff) and (mark.at <= cutoff.at or mark.position < cutoff.position)
 }
 
@@ -220,7 +221,7 @@ fn kept_marks(inventory: Inventory, cutoffs: Cutoffs) -> List<Mark> {
   var marks = gather_marks(inventory, cutoffs)
   marks.sort_by(mark => (mark.at, mark.position))
   prove are_gathered(marks, inventory, cutoffs)
-  check_marks(marks)
+  check_marks(marks) catch found { fail Invalid { message: found.message(inventory, cutoffs) } }
   marks
 }
 
@@ -284,11 +285,9 @@ fn backup_marks(backups: [Backup], cutoffs: Cutoffs) -> List<Mark> {
 
 // A database never goes backward, and is at just one position at any instant.
 fn check_agreement(first: Mark, next: Mark) {
-  if next.position < first.position or (next.at == first.at and next.position != first.position) {
-    fail Invalid {
-      message: "the history contradicts itself: it's at position {first.position} at "
-        + "{first.at.utc()}, but at {next.position} at {next.at.utc()}",
-    }
+  if next.position < first.position { fail Contradiction { ahead: first, behind: next } }
+  if next.at == first.at and next.position > first.position {
+    fail Contradiction { ahead: next, behind: first }
   }
 }
 

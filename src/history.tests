@@ -37,7 +37,8 @@ test "a history that goes backward is refused" {
   inventory.logs.push(backup("main/late", 0, 199, at: 21))
   expect history_of(inventory, "main") fails Invalid {
     message: "the history contradicts itself: it's at position 200 at "
-      + "1970-01-01T00:00:00.00000002Z, but at 199 at 1970-01-01T00:00:00.000000021Z",
+      + `1970-01-01T00:00:00.00000002Z (log "main/a" of branch "main"), but at 199 at `
+      + `1970-01-01T00:00:00.000000021Z (log "main/late" of branch "main")`,
   }
 }
 

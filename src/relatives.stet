@@ -7,7 +7,7 @@ import ./inventory { Branch, Mark, has_fork_at }
 import ./lineage { Cutoffs, is_lineage, shares_instant }
 
 // For each of the chosen branch's relatives, the instant until which they had the same past.
-type SharedPasts = Map<Text, Instant>
+pub type SharedPasts = Map<Text, Instant>
 
 data Child { id: Text, restored_to: Instant }
 
@@ -47,12 +47,12 @@ fn forks_within(pasts: SharedPasts, branches: Map<Text, Branch>) -> List<Mark> {
   marks
 }
 
-fn is_shared(pasts: SharedPasts, id: Str, at: Instant) -> Bool {
+pub fn is_shared(pasts: SharedPasts, id: Str, at: Instant) -> Bool {
   pasts.get(id) is some(until) and at <= until
 }
 
 // Spreads down from the chosen branch and its ancestors, so that each relative is visited once.
-fn find_shared_pasts(branches: Map<Text, Branch>, cutoffs: Cutoffs) -> SharedPasts {
+pub fn find_shared_pasts(branches: Map<Text, Branch>, cutoffs: Cutoffs) -> SharedPasts {
   proved require is_lineage(cutoffs, branches)
   claim grew_from(result, cutoffs, branches) and has_children(result, result.size, branches)
 
