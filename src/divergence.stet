@@ -1,12 +1,12 @@
-// Finds when each ancestor was first seen past its cutoff, with a change that was then abandoned.
-import ./instant { Instant }
+// Finds by when each ancestor was surely past its cutoff, with a change that was then abandoned.
+import ./instant { Time }
 import ./inventory { Backup, Branch, Inventory, Mark }
 import ./lineage { Cutoffs }
 
 // An ancestor has no entry if it was never seen past its cutoff.
-pub type Divergences = Map<Text, Instant>
+pub type Divergences = Map<Text, Time>
 
-pub fn has_diverged(divergences: Divergences, branch: Str, at: Instant) -> Bool {
+pub fn has_diverged(divergences: Divergences, branch: Str, at: Time) -> Bool {
   divergences.get(branch) is some(first) and first <= at
 }
 
@@ -14,14 +14,9 @@ pub fn is_past_cutoff(mark: Mark, branch: Str, cutoffs: Cutoffs) -> Bool {
   cutoffs.get(branch) is some(cutoff) and mark.position > cutoff.position
 }
 
-pub spec fn was_past_cutoff(
-  inventory: Inventory,
-  cutoffs: Cutoffs,
-  branch: Str,
-  at: Instant,
-) -> Bool {
+pub spec fn was_past_cutoff(inventory: Inventory, cutoffs: Cutoffs, branch: Str, at: Time) -> Bool {
   any mark: Mark {
-    inventory.saw(branch, mark) and mark.at <= at and is_past_cutoff(mark, branch, cutoffs)
+    inventory.saw(branch, mark) and mark.latest() <= at and is_past_cutoff(mark, branch, cutoffs)
   }
 }
 
@@ -29,7 +24,7 @@ data Sighting { branch: Text, mark: Mark }
 
 pub fn find(inventory: Inventory, cutoffs: Cutoffs) -> Divergences {
   claim every branch: Text {
-    every at: Instant {
+    every at: Time {
       has_diverged(result, branch, at) == was_past_cutoff(inventory, cutoffs, branch, at)
     }
   }
@@ -80,22 +75,23 @@ fn earliest_past_cutoff(sightings: [Sighting], cutoffs: Cutoffs) -> Divergences 
   claim every branch, first in result {
     any sighting in sightings {
       sighting.branch == branch
-        and sighting.mark.at == first
+        and sighting.mark.latest() == first
         and is_past_cutoff(sighting.mark, branch, cutoffs)
     }
   }
 
   claim every sighting in sightings {
     if is_past_cutoff(sighting.mark, sighting.branch, cutoffs) {
-      has_diverged(result, sighting.branch, sighting.mark.at)
+      has_diverged(result, sighting.branch, sighting.mark.latest())
     }
   }
 
-  var divergences = Map<Text, Instant>()
+  var divergences = Map<Text, Time>()
   for sighting in sightings {
     Sighting { branch, mark } = sighting
-    if is_past_cutoff(mark, branch, cutoffs) and not has_diverged(divergences, branch, mark.at) {
-      divergences[branch] = mark.at
+    if is_past_cutoff(mark, branch, cutoffs)
+        and not has_diverged(divergences, branch, mark.latest()) {
+      divergences[branch] = mark.latest()
     }
   }
 

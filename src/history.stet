@@ -72,7 +72,7 @@ pub spec fn is_kept_part(span: Span, log: Backup, cutoffs: Cutoffs) -> Bool {
 
 pub spec fn is_kept_snapshot(snapshot: Backup, inventory: Inventory, cutoffs: Cutoffs) -> Bool {
   keeps(cutoffs, snapshot.branch, snapshot.end)
-    and not was_past_cutoff(inventory, cutoffs, snapshot.branch, snapshot.finished_at)
+    and not was_past_cutoff(inventory, cutoffs, snapshot.branch, snapshot.earliest())
 }
 
 // Whether these are all of the snapshots that were kept, and none that was abandoned.
@@ -170,11 +170,11 @@ pub fn History.of(inventory: Inventory, cutoffs: Cutoffs) -> History {
 fn kept_snapshots(inventory: Inventory, cutoffs: Cutoffs) -> List<Backup> {
   claim are_kept_snapshots(result, inventory, cutoffs) and are_by_finish(result)
 
-  // One that finished after an abandoned change may hold it, whatever position it's listed at.
+  // One that surely finished after an abandoned change may hold it, whatever its listed end.
   divergences = divergence.find(inventory, cutoffs)
   var snapshots = inventory.snapshots.filter(snapshot => {
     is_whole_kept(snapshot, cutoffs)
-      and not has_diverged(divergences, snapshot.branch, snapshot.finished_at)
+      and not has_diverged(divergences, snapshot.branch, snapshot.earliest())
   })
 
   snapshots.sort_by(snapshot => (snapshot.finished_at, snapshot.branch[..], snapshot.id[..]))

@@ -3,6 +3,7 @@ import time { Timestamp }
 import ./go_time { GoTime }
 
 const nanos_per_second = 1_000_000_000
+const nanos_per_ms = 1_000_000
 const max_fraction_digits = 9
 const digits = ascii_set("0123456789")
 const decimal_marks = ascii_set(".,")
@@ -11,10 +12,31 @@ const decimal_marks = ascii_set(".,")
 const first_nano = i128(-62_167_219_200) * nanos_per_second
 const last_nano = i128(253_402_300_800) * nanos_per_second - 1
 
-// The nanoseconds since 1970 in UTC. The offset isn't kept, so nothing can depend on it.
-pub type Instant = distinct i128 where first_nano <= i128(it) <= last_nano
+// How many milliseconds a listed instant may be off by, either way.
+pub type TimeError = Int where 0 <= it <= max_error_ms
+
+const max_error_ms = 86_400_000
+const margin = i128(max_error_ms) * nanos_per_ms
+
+// The nanoseconds since 1970 in UTC. The offset isn't kept, so nothing can depend on it. An error
+// can take a Time outside the years 0 to 9999, so only an Instant can be read or written.
+pub type Time = distinct i128 where first_nano - margin <= i128(it) <= last_nano + margin
+pub type Instant = Time where first_nano <= i128(it) <= last_nano
 
 pub const end_of_time = Instant(last_nano)
+pub const forever = Time(last_nano + margin)
+
+pub fn earliest(listed: Instant, error: TimeError) -> Time {
+  claim i128(result) == i128(listed) - error * 1_000_000
+
+  Time(i128(listed) - error * nanos_per_ms)
+}
+
+pub fn latest(listed: Instant, error: TimeError) -> Time {
+  claim i128(result) == i128(listed) + error * 1_000_000
+
+  Time(i128(listed) + error * nanos_per_ms)
+}
 
 pub table Problem | message: Str {
   malformed       | "isn't a valid time such as 2027-01-08T14:30:00+01:00"

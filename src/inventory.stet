@@ -1,16 +1,20 @@
 // The backup inventory, and how it's read from JSON.
 import json { Json }
-import ./instant { Instant }
+import ./instant { Instant, Time, TimeError }
 
 // A place in the change log, between two changes.
 pub type Position = Int where it >= 0
 pub type ByteCount = Int where it >= 0
 
-// Says that at this instant, the database had made exactly the changes before this position.
-pub data Mark { at: Instant, position: Position }
+// Says that at some time within the error of `at`, the database had made exactly the changes before
+// this position.
+pub data Mark { at: Instant, position: Position, error_ms: TimeError = 0 }
+
+pub fn Mark.earliest(self) -> Time { instant.earliest(@at, @error_ms) }
+pub fn Mark.latest(self) -> Time { instant.latest(@at, @error_ms) }
 
 // A restore took the parent back to the mark, and a new branch went on from there.
-pub data Fork { parent: Text, mark: Mark }
+pub data Fork { parent: Text, mark: Mark } where mark.error_ms == 0
 pub data Branch { fork: Fork? }
 
 // A snapshot or a log, which finished when its branch was at `end`. A log holds the changes from
@@ -23,9 +27,15 @@ pub data Backup {
   end: Position,
   finished_at: Instant,
   bytes: ByteCount,
+  error_ms: TimeError = 0,
 } where start <= end
 
-pub fn Backup.mark(self) -> Mark { Mark { at: @finished_at, position: @end } }
+pub fn Backup.mark(self) -> Mark {
+  Mark { at: @finished_at, position: @end, error_ms: @error_ms }
+}
+
+pub fn Backup.earliest(self) -> Time { @mark().earliest() }
+pub fn Backup.latest(self) -> Time { @mark().latest() }
 
 pub data Inventory { branches: Map<Text, Branch>, snapshots: List<Backup>, logs: List<Backup> }
 
@@ -51,7 +61,10 @@ pub spec fn has_fork_at(branches: Map<Text, Branch>, id: Str, mark: Mark) -> Boo
 
 pub spec fn has_backup_at(backups: [Backup], branch: Str, mark: Mark) -> Bool {
   any backup in backups {
-    backup.branch == branch and backup.finished_at == mark.at and backup.end == mark.position
+    backup.branch == branch
+      and backup.finished_at == mark.at
+      and backup.end == mark.position
+      and backup.error_ms == mark.error_ms
   }
 }
 

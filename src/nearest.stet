@@ -54,7 +54,8 @@ fn window_of(snapshot: Backup, history: History, runs: [Run]) -> Window? {
   }
 
   last = try history.last_instant_covered(furthest_from(snapshot.start, runs))
-  if snapshot.finished_at <= last { Window { first: snapshot.finished_at, last } } else { none }
+  first = snapshot.latest()
+  if first <= last { Window { first: Instant(first), last } } else { none }
 }
 
 spec fn are_runs_of(runs: [Run], spans: [Span]) -> Bool {

@@ -9,7 +9,7 @@ import ./routes { Routes, bytes_read, chain_is_covered, is_chain, is_covered, re
 pub data Plan { snapshot: Backup, steps: List<Span>, bytes: ByteCount }
 
 pub type Obstacle =
-  | no_snapshot   // None of the history's snapshots had finished by the target.
+  | no_snapshot   // None of the history's snapshots had surely finished by the target.
   | not_archived  // The history stops before the target.
   | log_gap       // Logs are missing between every snapshot and the target.
 
@@ -20,7 +20,7 @@ pub type Outcome = planned(Plan) | blocked(Obstacle)
 // Whether the history's own snapshot and logs bring the database to the target, with no gap.
 pub spec fn is_sound(snapshot: Backup, steps: [Span], history: History, target: Instant) -> Bool {
   history.snapshots.has(snapshot)
-    and snapshot.finished_at <= target
+    and snapshot.latest() <= target
     and history.position_covering(target) is some(goal)
     and snapshot.end <= goal
     and is_chain(steps, history.spans, snapshot.start, goal)
@@ -28,7 +28,7 @@ pub spec fn is_sound(snapshot: Backup, steps: [Span], history: History, target: 
 
 // Whether the snapshot finished in time, and no change is missing from there to the target.
 pub spec fn reaches(snapshot: Backup, history: History, target: Instant) -> Bool {
-  snapshot.finished_at <= target
+  snapshot.latest() <= target
     and history.position_covering(target) is some(goal)
     and is_covered(history.spans, snapshot.start, goal)
 }
@@ -37,8 +37,8 @@ pub spec fn is_recoverable(history: History, target: Instant) -> Bool {
   any snapshot in history.snapshots { reaches(snapshot, history, target) }
 }
 
-// Fewer bytes are better, and of two plans that read as many, the one whose snapshot finished
-// later.
+// Fewer bytes are better, and of two plans that read as many, the one whose snapshot is listed as
+// finishing later.
 pub spec fn is_no_worse(snapshot: Backup, bytes: Int, rival: Backup, rival_bytes: Int) -> Bool {
   bytes < rival_bytes or (bytes == rival_bytes and snapshot.finished_at >= rival.finished_at)
 }
@@ -77,7 +77,7 @@ pub fn find(history: History, target: Instant) -> Outcome {
   // A refusal gives the first reason that applies.
   claim if result is :blocked(obstacle) {
     obstacle
-      == if every snapshot in history.snapshots { snapshot.finished_at > target } {
+      == if every snapshot in history.snapshots { snapshot.latest() > target } {
         Obstacle.no_snapshot
       } else if every mark in history.marks { mark.at < target } {
         Obstacle.not_archived
@@ -86,7 +86,7 @@ pub fn find(history: History, target: Instant) -> Outcome {
       }
   }
 
-  if not history.snapshots.any(snapshot => snapshot.finished_at <= target) {
+  if not history.snapshots.any(snapshot => snapshot.latest() <= target) {
     return :blocked(:no_snapshot)
   }
 
@@ -103,7 +103,7 @@ pub fn find(history: History, target: Instant) -> Outcome {
 
 // A snapshot is only consistent once the replay has reached its end.
 fn can_start_from(snapshot: Backup, target: Instant, goal: Position) -> Bool {
-  snapshot.finished_at <= target and snapshot.end <= goal
+  snapshot.latest() <= target and snapshot.end <= goal
 }
 
 // Returns the snapshot, and the bytes of its whole plan. In a tie, the later snapshot wins.

@@ -15,7 +15,8 @@ test "any plan is printed whole" (branch: Text, target: Instant, plan: Plan) {
     id: snapshot.at("id").text(),
     branch: snapshot.at("branch").text(),
     start: snapshot.at("start").int(),
-    end: plan.snapshot.end,  // This isn't printed.
+    end: plan.snapshot.end,            // This isn't printed.
+    error_ms: plan.snapshot.error_ms,  // Nor is this.
     finished_at: instant.parse(snapshot.at("finished_at").text()),
     bytes: snapshot.at("bytes").int(),
   }

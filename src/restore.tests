@@ -1,5 +1,5 @@
 import random
-import ./samples { backup, forked, forked_inventory }
+import ./samples { backup, forked, forked_inventory, ms, off_by }
 
 test "a plan may read as many bytes as an inventory can list" {
   var inventory = forked_inventory()
@@ -75,4 +75,38 @@ test "a restore from a branch shows that it had made an abandoned change too" {
   (id, branch) = forked("sibling", "main", 251, at: each(26, 29))
   inventory.branches[id] = branch
   expect decide(inventory, "retry", 50) is :unrecoverable(:no_snapshot, _)
+}
+
+// "retry" has these snapshots alone, and is known to be at 350 until 100 ms.
+fn inventory_with(snapshots: [Backup]) -> Inventory {
+  var inventory = Inventory { ..forked_inventory(), snapshots }
+  inventory.logs.push(backup("retry/idle", 350, 350, at: ms(100)))
+  inventory
+}
+
+test "a snapshot can be used from its latest on" {
+  inventory = inventory_with([off_by(5, backup("retry/s", 350, 350, at: ms(20)))])
+  expect decide(inventory, "retry", ms(25)) is :planned(_)
+  expect decide(inventory, "retry", ms(25, nanos: -1))
+    == :unrecoverable(:no_snapshot, Nearest { before: none, after: ms(25) })
+}
+
+test "the listed time breaks a tie, and not the earliest or the latest" {
+  (first_error, second_error) = each((9, 0), (0, 9))
+  inventory = inventory_with([
+    off_by(first_error, backup("retry/b", 350, 350, at: ms(20))),
+    off_by(second_error, backup("retry/a", 350, 350, at: ms(21))),
+  ])
+
+  expect decide(inventory, "retry", ms(50)) is :planned(found) and found.snapshot.id == "retry/a"
+}
+
+test "a snapshot is passed over only if an abandoned change surely came first" {
+  var inventory = inventory_with([off_by(3, backup("main/late", 250, 250, at: ms(15)))])
+  inventory.logs.retain(log => log.branch == "retry")
+  inventory.logs.insert(0, off_by(2, backup("main/abandoned", 250, 251, at: ms(10))))
+  expect decide(inventory, "retry", ms(50)) is :unrecoverable(:no_snapshot, _)
+
+  inventory.logs[0].finished_at = ms(10, nanos: 1)
+  expect decide(inventory, "retry", ms(50)) is :planned(_)
 }

@@ -1,7 +1,7 @@
 // What a right answer is, for an inventory and a chosen branch. Only claims use this module, and it
 // calls none of the planner's code.
 import ./history { Span, agree }
-import ./instant { Instant }
+import ./instant { Instant, Time }
 import ./inventory { Backup, Inventory, Mark, Position, has_fork_at }
 import ./lineage { has_root, inherits_instant, inherits_position, shares_instant }
 import ./routes { end_of }
@@ -45,19 +45,21 @@ pub spec fn Past.is_goal(self, goal: Int, target: Instant) -> Bool {
 }
 
 // Whether the branch is known to have made an abandoned change by this instant.
-pub spec fn Past.had_diverged(self, branch: Str, at: Instant) -> Bool {
+pub spec fn Past.had_diverged(self, branch: Str, at: Time) -> Bool {
   any mark: Mark {
-    @inventory.saw(branch, mark) and mark.at <= at and not @has_position(branch, mark.position)
+    @inventory.saw(branch, mark)
+      and mark.latest() <= at
+      and not @has_position(branch, mark.position)
   }
 }
 
-// Whether the snapshot is listed, finished by the target, and holds nothing that was abandoned,
-// going by either its position or its time.
+// Whether the snapshot is listed, surely finished by the target, and holds nothing that was
+// abandoned, going by either its position or its time.
 pub spec fn Past.can_use(self, snapshot: Backup, target: Instant) -> Bool {
   @inventory.snapshots.has(snapshot)
-    and snapshot.finished_at <= target
+    and snapshot.latest() <= target
     and @has_position(snapshot.branch, snapshot.end)
-    and not @had_diverged(snapshot.branch, snapshot.finished_at)
+    and not @had_diverged(snapshot.branch, snapshot.earliest())
 }
 
 // Whether the step is a part of a listed log, and replays nothing that was abandoned.

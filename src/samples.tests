@@ -1,6 +1,6 @@
 // Short ways to write an inventory in a test. Times are nanoseconds since 1970.
 import ./history { History }
-import ./instant { Instant }
+import ./instant { Instant, TimeError }
 import ./inventory { Backup, Branch, Fork, Inventory, Mark, Position }
 import ./lineage
 
@@ -14,6 +14,10 @@ pub fn forked(id: Str, parent: Str, position: Position, at: Instant) -> (Text, B
 pub fn backup(id: Str, start: Position, end: Position, at: Instant, bytes: Size = 10) -> Backup {
   Backup { id, branch: id.cut('/').0, start, end, finished_at: at, bytes }
 }
+
+pub fn ms(count: Int, nanos: Int = 0) -> Instant { Instant(i128(count) * 1_000_000 + nanos) }
+
+pub fn off_by(error_ms: TimeError, exact: Backup) -> Backup { Backup { ..exact, error_ms } }
 
 // At 25, "main" was at 250. It ran on until 40, and was then restored to 25 as "retry".
 pub fn forked_inventory() -> Inventory {

@@ -67,7 +67,7 @@ proof fn same_snapshots(
 
   about is_history_of(kept, past, cutoffs), past.can_use(snapshot, target)
   claim past.can_use(snapshot, target)
-    == (kept.snapshots.has(snapshot) and snapshot.finished_at <= target)
+    == (kept.snapshots.has(snapshot) and snapshot.latest() <= target)
 }
 
 proof fn same_steps(kept: History, past: Past, cutoffs: Cutoffs, step: Span) {
@@ -102,7 +102,7 @@ proof fn same_recoverable(kept: History, past: Past, cutoffs: Cutoffs) {
   require is_history_of(kept, past, cutoffs)
   claim every at: Instant { past.can_restore(at) == plan.is_recoverable(kept, at) } by {
     prove every snapshot in kept.snapshots {
-      past.can_use(snapshot, at) == (snapshot.finished_at <= at)
+      past.can_use(snapshot, at) == (snapshot.latest() <= at)
     }
 
     if kept.position_covering(at) is some(goal) { prove past.is_goal(goal, at) }
