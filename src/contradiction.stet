@@ -5,7 +5,7 @@ import ./inventory { Backup, Branch, Inventory, Mark }
 import ./lineage { Cutoffs, is_lineage }
 import ./relatives
 
-// `ahead` has the higher position, though it's no later than `behind`.
+// `ahead` has the higher position, though it's surely no later than `behind`.
 pub data Contradiction { ahead: Mark, behind: Mark }
 
 pub fn Contradiction.message(self, inventory: Inventory, cutoffs: Cutoffs) -> Text {
@@ -25,7 +25,8 @@ fn describe(mark: Mark, inventory: Inventory, cutoffs: Cutoffs) -> Text {
     else name_fork(inventory.branches, mark, cutoffs)
     else panic("each of a history's marks came from an entry")
 
-  "{mark.position} at {mark.at.utc()} ({name})"
+  error = if mark.error_ms == 0 { "" } else { " give or take {mark.error_ms} ms" }
+  "{mark.position} at {mark.at.utc()}{error} ({name})"
 }
 
 fn name_backup(kind: Str, backups: [Backup], mark: Mark, cutoffs: Cutoffs) -> Text? {

@@ -4,7 +4,8 @@ part proofs/history
 import json { Json }
 import ./contradiction { Contradiction }
 import ./divergence { has_diverged, was_past_cutoff }
-import ./instant { Instant }
+import ./frontier { find_frontier, is_frontier_of, last_time_within, lowest_from }
+import ./instant { Instant, Time }
 import ./inventory {
   Backup, Branch, ByteCount, Invalid, Inventory, Mark, Position, has_backup_at, has_fork_at,
 }
@@ -16,15 +17,16 @@ pub data Span is Json { id: Text, branch: Text, start: Position, end: Position, 
 
 // The lists are sorted on keys that never tie, so the inventory's own order can't affect a plan.
 pub type History {
-  pub readonly snapshots: List<Backup>,  // by when they finished
+  pub readonly snapshots: List<Backup>,  // by their listed times
   pub readonly spans: List<Span>,        // by their starts
-  pub readonly marks: List<Mark>,        // by time, and so by position too
+  pub readonly marks: ProofOnly<List<Mark>>,
+  frontier: List<Mark>,
 }
   claim are_by_finish(@snapshots)
   claim every i in 1..@spans.size { @spans[i - 1].start <= @spans[i].start }
   claim every span in @spans { span.start < span.end }
-  claim are_in_order(@marks)
-  claim every snapshot in @snapshots { has_reached(@marks, snapshot.end, snapshot.finished_at) }
+  claim all_agree(@marks), is_frontier_of(@frontier, @marks)
+  claim every snapshot in @snapshots { has_reached(@marks, snapshot.end, snapshot.latest()) }
 
 pub spec fn are_by_finish(snapshots: [Backup]) -> Bool {
   every i in 0..snapshots.size {
@@ -32,23 +34,20 @@ pub spec fn are_by_finish(snapshots: [Backup]) -> Bool {
   }
 }
 
-// Whether the marks are in order of time, never go backward, and have one position for an instant.
-pub spec fn are_in_order(marks: [Mark]) -> Bool {
-  every i in 0..marks.size {
-    every j in i..marks.size {
-      marks[i].at <= marks[j].at and agree(marks[i], marks[j]) and agree(marks[j], marks[i])
-    }
+pub spec fn all_agree(marks: [Mark]) -> Bool {
+  every first in marks {
+    every second in marks { agree(first, second) }
   }
 }
 
-// Whether the first mark is no further on than the second, unless it's later.
+// Whether the first mark is no further on than the second, unless it may be later.
 pub spec fn agree(first: Mark, second: Mark) -> Bool {
-  first.at > second.at or first.position <= second.position
+  first.latest() > second.earliest() or first.position <= second.position
 }
 
 // Whether the marks show that the database had come at least as far as the position by the instant.
-pub spec fn has_reached(marks: [Mark], position: Int, at: Instant) -> Bool {
-  any mark in marks { mark.at <= at and mark.position >= position }
+pub spec fn has_reached(marks: [Mark], position: Int, at: Time) -> Bool {
+  any mark in marks { mark.latest() <= at and mark.position >= position }
 }
 
 // Whether none of the branch's changes before this position was abandoned.
@@ -56,7 +55,7 @@ pub spec fn keeps(cutoffs: Cutoffs, branch: Str, position: Int) -> Bool {
   cutoffs.get(branch) is some(cutoff) and position <= cutoff.position
 }
 
-pub spec fn keeps_instant(cutoffs: Cutoffs, branch: Str, at: Instant) -> Bool {
+pub spec fn keeps_instant(cutoffs: Cutoffs, branch: Str, at: Time) -> Bool {
   cutoffs.get(branch) is some(cutoff) and at <= cutoff.at
 }
 
@@ -101,34 +100,25 @@ pub spec fn are_kept_spans(spans: [Span], inventory: Inventory, cutoffs: Cutoffs
     }
 }
 
-// Whether these are all of the shared forks and the marks from before the cutoffs' instants, and
-// none is past a cutoff in time or in position.
+// Whether these are just the marks that bear on the history, and none is past a cutoff in position,
+// or surely past it in time.
 pub spec fn are_kept_marks(marks: [Mark], inventory: Inventory, cutoffs: Cutoffs) -> Bool {
-  (every mark in marks {
+  are_gathered(marks, inventory, cutoffs) and every mark in marks {
     is_shared_fork(mark, inventory.branches, cutoffs) or any branch: Text {
       inventory.records(branch, mark)
-        and keeps_instant(cutoffs, branch, mark.at)
+        and keeps_instant(cutoffs, branch, mark.earliest())
         and keeps(cutoffs, branch, mark.position)
     }
-  })
-    and (every mark: Mark {
-      if is_shared_fork(mark, inventory.branches, cutoffs) { marks.has(mark) }
-    })
-    and every branch: Text {
-      every mark: Mark {
-        if inventory.records(branch, mark) and keeps_instant(cutoffs, branch, mark.at) {
-          marks.has(mark)
-        }
-      }
-    }
+  }
 }
 
-// Whether the mark is a shared fork, or is before its branch's cutoff by either its instant or its
+// Whether the mark is a shared fork, or is before its branch's cutoff by either its latest or its
 // next change.
 pub spec fn bears_on(inventory: Inventory, cutoffs: Cutoffs, mark: Mark) -> Bool {
   is_shared_fork(mark, inventory.branches, cutoffs) or any branch: Text {
     inventory.records(branch, mark)
-      and (keeps_instant(cutoffs, branch, mark.at) or keeps(cutoffs, branch, mark.position + 1))
+      and (keeps_instant(cutoffs, branch, mark.latest())
+        or keeps(cutoffs, branch, mark.position + 1))
   }
 }
 
@@ -159,12 +149,17 @@ pub fn History.of(inventory: Inventory, cutoffs: Cutoffs) -> History {
   snapshots = kept_snapshots(inventory, cutoffs)
   spans = kept_spans(inventory, cutoffs)
   marks = kept_marks(inventory, cutoffs)
+  front = find_frontier(marks)
+  if find_contradiction(marks, front) is some(found) {
+    fail Invalid { message: found.message(inventory, cutoffs) }
+  }
+
   proof nothing_abandoned_is_marked(marks, inventory, cutoffs)
-  prove every snapshot in snapshots { has_reached(marks, snapshot.end, snapshot.finished_at) } by {
+  prove every snapshot in snapshots { has_reached(marks, snapshot.end, snapshot.latest()) } by {
     snapshot_is_reached(snapshot, marks, inventory, cutoffs)
   }
 
-  History { snapshots, spans, marks }
+  History { snapshots, spans, marks: proof_only(marks), frontier: front }
 }
 
 fn kept_snapshots(inventory: Inventory, cutoffs: Cutoffs) -> List<Backup> {
@@ -205,36 +200,37 @@ fn kept_span(log: Backup, cutoffs: Cutoffs) -> Span? {
 }
 
 // An ancestor that sat idle at the fork's position says nothing of what its child did meanwhile, so
-// that mark is dropped too. One that's past the fork only in time or only in position contradicts
-// the fork, and is kept so that it's reported.
+// that mark is dropped too, unless it surely came by the fork. One that's below the fork's position
+// came before it, whatever its latest. One that contradicts the fork is kept so that it's reported.
 pub fn is_kept(mark: Mark, branch: Str, cutoffs: Cutoffs) -> Bool {
-  cutoffs.get(branch) is some(cutoff) and (mark.at <= cutoff.at or mark.position < cutoff.position)
+  cutoffs.get(branch) is some(cutoff)
+    and (mark.latest() <= cutoff.at or mark.position < cutoff.position)
 }
 
 fn kept_marks(inventory: Inventory, cutoffs: Cutoffs) -> List<Mark> {
   proved require is_lineage(cutoffs, inventory.branches)
-  claim succeeds == is_consistent(inventory, cutoffs)
-  claim if succeeds {
-    are_in_order(result) and are_gathered(result, inventory, cutoffs)
-  }
+  claim are_gathered(result, inventory, cutoffs)
+  claim every i in 1..result.size { result[i - 1].position <= result[i].position }
 
   var marks = gather_marks(inventory, cutoffs)
-  marks.sort_by(mark => (mark.at, mark.position))
-  prove are_gathered(marks, inventory, cutoffs)
-  check_marks(marks) catch found { fail Invalid { message: found.message(inventory, cutoffs) } }
+  marks.sort_by(mark => (mark.position, mark.at, mark.error_ms))
   marks
 }
 
-fn check_marks(marks: [Mark]) {
-  proved require every i in 1..marks.size { marks[i - 1].at <= marks[i].at }
-  claim if succeeds { are_in_order(marks) }
-  claim if fails {
-    any i in 1..marks.size {
-      not agree(marks[i - 1], marks[i]) or not agree(marks[i], marks[i - 1])
+fn find_contradiction(marks: [Mark], front: [Mark]) -> Contradiction? {
+  proved require is_frontier_of(front, marks)
+  claim (result is none) == all_agree(marks)
+  claim if result is some(found) {
+    marks.has(found.ahead) and marks.has(found.behind) and not agree(found.ahead, found.behind)
+  }
+
+  for ahead in marks {
+    if lowest_from(front, ahead.latest()) is some(behind) and behind.position < ahead.position {
+      return Contradiction { ahead, behind }
     }
   }
 
-  for i in 1..marks.size { check_agreement(marks[i - 1], marks[i]) }
+  none
 }
 
 fn gather_marks(inventory: Inventory, cutoffs: Cutoffs) -> List<Mark> {
@@ -283,34 +279,26 @@ fn backup_marks(backups: [Backup], cutoffs: Cutoffs) -> List<Mark> {
   })
 }
 
-// A database never goes backward, and is at just one position at any instant.
-fn check_agreement(first: Mark, next: Mark) {
-  if next.position < first.position { fail Contradiction { ahead: first, behind: next } }
-  if next.at == first.at and next.position > first.position {
-    fail Contradiction { ahead: next, behind: first }
-  }
-}
-
 // Returns the first position that's known to come after every change made by the target. There's
 // none if the inventory stops before the target.
 pub fn History.position_covering(self, target: Instant) -> Position? {
   claim if result is some(position) {
-    any mark in @marks { mark.at >= target and mark.position == position }
+    any mark in @marks { mark.earliest() >= target and mark.position == position }
   }
 
   claim every mark in @marks {
-    if mark.at >= target { result is some(position) and position <= mark.position }
+    if mark.earliest() >= target { result is some(position) and position <= mark.position }
   }
 
-  @marks.get(@marks.partition_point(mark => mark.at < target))?.position
+  lowest_from(@frontier, target)?.position
 }
 
 // Returns the last instant for which the changes before this position are known to be enough.
-pub fn History.last_instant_covered(self, position: Position) -> Instant? {
+pub fn History.last_instant_covered(self, position: Position) -> Time? {
   claim every at: Instant {
     (result is some(last) and at <= last)
       == (@position_covering(at) is some(goal) and goal <= position)
   }
 
-  @marks.get(@marks.partition_point(mark => mark.position <= position) - 1)?.at
+  last_time_within(@frontier, position)
 }

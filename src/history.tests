@@ -1,4 +1,4 @@
-import ./samples { backup, forked, forked_inventory, history_of }
+import ./samples { backup, forked, forked_inventory, history_of, ms, off_by, root }
 
 fn History.span_texts(self) -> List<Text> {
   @spans.map(span => "{span.id} {span.start}-{span.end}")
@@ -55,4 +55,59 @@ test "a fork that contradicts its parent is refused, but only in histories that 
   inventory.logs.push(backup("main/e", 300, 360, at: 34))
   expect history_of(inventory, each("odd", "main")) fails Invalid { .. }
   expect history_of(inventory, "retry").spans.size == 3
+}
+
+// "retry" went back to position 200 of "main", at 20 ms.
+fn inventory_with(logs: [Backup]) -> Inventory {
+  branches = Map.of_pairs([root("main"), forked("retry", "main", 200, at: ms(20))])
+  Inventory { branches, snapshots: [], logs }
+}
+
+test "an instant is covered by the lowest mark that surely isn't before it" {
+  inventory = inventory_with([
+    off_by(1, backup("main/a", 0, 100, at: ms(10))),
+    off_by(5, backup("main/b", 100, 150, at: ms(8))),
+    off_by(2, backup("main/c", 150, 170, at: ms(15))),
+  ])
+
+  history = history_of(inventory, "main")
+  expect history.position_covering(ms(each(0, 3, 9))) == 100
+  expect history.position_covering(each(ms(9, nanos: 1), ms(13))) == 170
+  expect history.position_covering(ms(13, nanos: 1)) == 200
+  expect history.last_instant_covered(each(100, 150)) == ms(9)
+}
+
+test "two records contradict each other only if the higher one surely isn't later" {
+  var inventory = inventory_with([
+    off_by(1, backup("main/a", 0, 100, at: ms(10))),
+    off_by(9, backup("main/between", 100, 120, at: ms(8))),
+    off_by(2, backup("main/b", 120, 150, at: ms(7))),
+  ])
+
+  expect history_of(inventory, "main") fails Invalid {
+    message: "the history contradicts itself: it's at position 150 at 1970-01-01T00:00:00.007Z "
+      + `give or take 2 ms (log "main/b" of branch "main"), but at 100 at `
+      + `1970-01-01T00:00:00.01Z give or take 1 ms (log "main/a" of branch "main")`,
+  }
+
+  inventory.logs[2].finished_at = ms(7, nanos: 1)
+  expect history_of(inventory, "main").spans.size == 3
+}
+
+test "a parent's backup is a record if it surely finished by the fork" {
+  var inventory = inventory_with([off_by(3, backup("main/a", 0, 201, at: ms(17)))])
+  expect history_of(inventory, "retry") fails Invalid { .. }
+
+  // Once it isn't a record, it can't contradict the child's own either.
+  inventory.logs[0].finished_at = ms(17, nanos: 1)
+  inventory.logs.push(backup("retry/idle", 200, 200, at: ms(30)))
+  expect history_of(inventory, "retry").position_covering(ms(14)) == 200
+}
+
+test "a parent's backup is a record if it ends below the fork, even if it's listed after it" {
+  var inventory = inventory_with([off_by(3, backup("main/a", 0, 199, at: ms(22)))])
+  expect history_of(inventory, "retry").position_covering(ms(19)) == 199
+
+  inventory.logs[0].finished_at = ms(23)
+  expect history_of(inventory, "retry") fails Invalid { .. }
 }

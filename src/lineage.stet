@@ -2,14 +2,17 @@
 part proofs/lineage
 
 import json
-import ./instant { Instant }
-import ./inventory { Branch, Invalid, Mark }
+import ./instant { Time }
+import ./inventory { Branch, Invalid, Mark, Position }
 
-// For the chosen branch and each of its ancestors, the mark after which its changes were abandoned.
-pub type Cutoffs = Map<Text, Mark>
+// The time and the position after which a branch's changes were abandoned.
+pub data Cutoff { at: Time, position: Position }
 
-// The chosen branch keeps all of its own changes.
-pub const no_cutoff = Mark { at: instant.end_of_time, position: Int.max_value() }
+// The chosen branch has one, and so does each of its ancestors.
+pub type Cutoffs = Map<Text, Cutoff>
+
+// The chosen branch keeps all of its own changes, and its own records whatever their errors.
+pub const no_cutoff = Cutoff { at: instant.forever, position: Int.max_value() }
 
 // These four say what a branch inherited from the forks alone, and know nothing of cutoffs. Each
 // looks at `generations` branches at most, so that it ends even in a circle of forks.
@@ -43,7 +46,7 @@ pub spec fn inherits_instant(
   branches: Map<Text, Branch>,
   heir: Str,
   id: Str,
-  at: Instant,
+  at: Time,
   generations: Int,
 ) -> Bool {
   if generations <= 0 { return false }
@@ -59,7 +62,7 @@ pub spec fn shares_instant(
   branches: Map<Text, Branch>,
   chosen: Str,
   id: Str,
-  at: Instant,
+  at: Time,
   generations: Int,
 ) -> Bool {
   if generations <= 0 { return false }
@@ -71,7 +74,7 @@ pub spec fn shares_instant(
 }
 
 // Whether each entry after the first is the parent of the one before, cut at the earliest fork yet.
-spec fn is_ancestry(entries: [MapEntry<Text, Mark>], branches: Map<Text, Branch>) -> Bool {
+spec fn is_ancestry(entries: [MapEntry<Text, Cutoff>], branches: Map<Text, Branch>) -> Bool {
   every i in 1..entries.size {
     is_parent(entries[i].key, entries[i].value, entries[i - 1], branches)
   }
@@ -79,8 +82,8 @@ spec fn is_ancestry(entries: [MapEntry<Text, Mark>], branches: Map<Text, Branch>
 
 spec fn is_parent(
   id: Str,
-  cutoff: Mark,
-  child: MapEntry<Text, Mark>,
+  cutoff: Cutoff,
+  child: MapEntry<Text, Cutoff>,
   branches: Map<Text, Branch>,
 ) -> Bool {
   branches.get(child.key) is some(branch)
@@ -119,7 +122,7 @@ pub fn find_cutoffs(branches: Map<Text, Branch>, chosen: Str) -> Cutoffs {
     }
   }
 
-  var cutoffs = Map<Text, Mark>(), id = Text(chosen), cutoff = no_cutoff
+  var cutoffs = Map<Text, Cutoff>(), id = Text(chosen), cutoff = no_cutoff
   loop {
     decreases branches.size - cutoffs.size
     invariant cutoffs.size <= branches.size
@@ -149,7 +152,7 @@ pub fn find_cutoffs(branches: Map<Text, Branch>, chosen: Str) -> Cutoffs {
     id = fork.parent
 
     // A restore may go back past its parent's own fork, which cuts the older branches shorter too.
-    cutoff = Mark {
+    cutoff = Cutoff {
       at: min(cutoff.at, fork.mark.at),
       position: min(cutoff.position, fork.mark.position),
     }

@@ -13,13 +13,13 @@ test "a branch keeps each ancestor up to a fork, and nothing of its siblings or 
   expect find_cutoffs(family(), "main") == Map.of_pairs([("main", no_cutoff)])
   expect find_cutoffs(family(), "later") == Map.of_pairs([
     ("later", no_cutoff),
-    ("child", Mark { at: 50, position: 300 }),
-    ("main", Mark { at: 20, position: 200 }),
+    ("child", Cutoff { at: 50, position: 300 }),
+    ("main", Cutoff { at: 20, position: 200 }),
   ])
 }
 
 test "a restore to before the parent's fork cuts the grandparent there too" {
-  expect find_cutoffs(family(), "earlier")["main"] == Mark { at: 10, position: 100 }
+  expect find_cutoffs(family(), "earlier")["main"] == Cutoff { at: 10, position: 100 }
 }
 
 test "an unknown branch is refused" {

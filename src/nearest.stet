@@ -55,7 +55,9 @@ fn window_of(snapshot: Backup, history: History, runs: [Run]) -> Window? {
 
   last = try history.last_instant_covered(furthest_from(snapshot.start, runs))
   first = snapshot.latest()
-  if first <= last { Window { first: Instant(first), last } } else { none }
+
+  // An error only moves `first` later and `last` earlier, so a window stays in the years 0 to 9999.
+  if first <= last { Window { first: Instant(first), last: Instant(last) } } else { none }
 }
 
 spec fn are_runs_of(runs: [Run], spans: [Span]) -> Bool {

@@ -2,14 +2,14 @@
 // branch was at the time, even if it made a child, a sibling or a more distant relative.
 part proofs/relatives
 
-import ./instant { Instant }
+import ./instant { Time }
 import ./inventory { Branch, Mark, has_fork_at }
 import ./lineage { Cutoffs, is_lineage, shares_instant }
 
 // For each of the chosen branch's relatives, the instant until which they had the same past.
-pub type SharedPasts = Map<Text, Instant>
+pub type SharedPasts = Map<Text, Time>
 
-data Child { id: Text, restored_to: Instant }
+data Child { id: Text, restored_to: Time }
 
 // Whether the mark is a fork in the past of the branch whose cutoffs these are.
 pub spec fn is_shared_fork(mark: Mark, branches: Map<Text, Branch>, cutoffs: Cutoffs) -> Bool {
@@ -47,7 +47,7 @@ fn forks_within(pasts: SharedPasts, branches: Map<Text, Branch>) -> List<Mark> {
   marks
 }
 
-pub fn is_shared(pasts: SharedPasts, id: Str, at: Instant) -> Bool {
+pub fn is_shared(pasts: SharedPasts, id: Str, at: Time) -> Bool {
   pasts.get(id) is some(until) and at <= until
 }
 
@@ -73,7 +73,7 @@ pub fn find_shared_pasts(branches: Map<Text, Branch>, cutoffs: Cutoffs) -> Share
   pasts
 }
 
-fn add_children(edit pasts: SharedPasts, children: [Child], until: Instant) {
+fn add_children(edit pasts: SharedPasts, children: [Child], until: Time) {
   claim pasts.size >= (old pasts).size
   claim every i in 0..(old pasts).size { pasts.entry_list()[i] == (old pasts).entry_list()[i] }
   claim every i in (old pasts).size..pasts.size {

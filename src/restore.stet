@@ -2,7 +2,7 @@
 part proofs/restore
 
 import ./history { History, Span }
-import ./instant { Instant }
+import ./instant { Instant, Time }
 import ./inventory { Backup, Inventory, Mark, Position }
 import ./lineage { Cutoffs }
 import ./nearest { Nearest, are_nearest }
@@ -30,8 +30,8 @@ pub fn decide(inventory: Inventory, branch: Str, target: Instant) -> Decision {
   claim if succeeds and result is :planned(found) {
     every mark: Mark {
       if past.has_mark(mark) {
-        (mark.at > target or mark.position <= end_of(found.steps, found.snapshot.start))
-          and (mark.at < target or found.snapshot.end <= mark.position)
+        (mark.latest() > target or mark.position <= end_of(found.steps, found.snapshot.start))
+          and (mark.earliest() < target or found.snapshot.end <= mark.position)
       }
     }
   }
@@ -64,7 +64,7 @@ pub fn decide(inventory: Inventory, branch: Str, target: Instant) -> Decision {
     obstacle
       == if not any snapshot in inventory.snapshots { past.can_use(snapshot, target) } {
         Obstacle.no_snapshot
-      } else if not any mark: Mark { past.has_mark(mark) and mark.at >= target } {
+      } else if not any mark: Mark { past.has_mark(mark) and mark.earliest() >= target } {
         Obstacle.not_archived
       } else {
         Obstacle.log_gap

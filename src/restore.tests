@@ -1,5 +1,5 @@
 import random
-import ./samples { backup, forked, forked_inventory, ms, off_by }
+import ./samples { backup, forked, forked_inventory, ms, off_by, root }
 
 test "a plan may read as many bytes as an inventory can list" {
   var inventory = forked_inventory()
@@ -109,4 +109,22 @@ test "a snapshot is passed over only if an abandoned change surely came first" {
 
   inventory.logs[0].finished_at = ms(10, nanos: 1)
   expect decide(inventory, "retry", ms(50)) is :planned(_)
+}
+
+const day_ms = 86_400_000
+
+test "a branch's own record counts, even at the last position and with a latest after 9999" {
+  var inventory = forked_inventory()
+  last = backup("retry/last", 350, Int.max_value(), at: instant.end_of_time)
+  inventory.logs.push(off_by(day_ms, last))
+  expect decide(inventory, "retry", instant.end_of_time) is :unrecoverable(:not_archived, offered)
+    and offered.before?.utc() == "9999-12-30T23:59:59.999999999Z"
+}
+
+test "no instant outside the years 0 to 9999 is offered" {
+  at = each(instant.parse("0000-01-01T00:00:00Z"), instant.end_of_time)
+  snapshot = off_by(day_ms, backup("main/s", 0, 0, at))
+  inventory = Inventory { branches: Map.of_pairs([root("main")]), snapshots: [snapshot], logs: [] }
+  expect decide(inventory, "main", at)
+    == :unrecoverable(:no_snapshot, Nearest { before: none, after: none })
 }

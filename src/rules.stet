@@ -15,7 +15,7 @@ pub spec fn Past.has_position(self, branch: Str, position: Int) -> Bool {
 }
 
 // Whether all that the branch did until this instant is the chosen branch's past too.
-pub spec fn Past.has_instant(self, branch: Str, at: Instant) -> Bool {
+pub spec fn Past.has_instant(self, branch: Str, at: Time) -> Bool {
   inherits_instant(@inventory.branches, @chosen, branch, at, @inventory.branches.size)
 }
 
@@ -27,21 +27,23 @@ pub spec fn Past.was_restored_to(self, mark: Mark) -> Bool {
   }
 }
 
-// Whether the inventory says that the chosen branch, or an ancestor before its fork, was at the
-// mark.
+// Whether the mark is a record of the history: its latest, or the change that follows it, is in the
+// chosen branch's past.
 pub spec fn Past.has_mark(self, mark: Mark) -> Bool {
   @was_restored_to(mark) or any branch: Text {
-    @inventory.records(branch, mark) and @has_instant(branch, mark.at)
+    @inventory.records(branch, mark)
+      and (@has_instant(branch, mark.latest()) or @has_position(branch, mark.position + 1))
   }
 }
 
-// Whether the goal is the position of the first mark at or after the target.
+// Whether the goal is the lowest position of the marks that are surely at or after the target.
 pub spec fn Past.is_goal(self, goal: Int, target: Instant) -> Bool {
-  any mark: Mark {
-    @has_mark(mark) and mark.at >= target and mark.position == goal and every other: Mark {
-      if @has_mark(other) { other.at < target or other.at >= mark.at }
+  (any mark: Mark {
+    @has_mark(mark) and mark.earliest() >= target and mark.position == goal
+  })
+    and every mark: Mark {
+      if @has_mark(mark) and mark.earliest() >= target { goal <= mark.position }
     }
-  }
 }
 
 // Whether the branch is known to have made an abandoned change by this instant.
@@ -99,19 +101,11 @@ pub spec fn Past.can_restore(self, target: Instant) -> Bool {
   }
 }
 
-// Whether the mark's instant, or the change that follows it, is in the chosen branch's past.
-pub spec fn Past.touches(self, mark: Mark) -> Bool {
-  @was_restored_to(mark) or any branch: Text {
-    @inventory.records(branch, mark)
-      and (@has_instant(branch, mark.at) or @has_position(branch, mark.position + 1))
-  }
-}
-
 // Whether the branch leads back to a root, and no two records of its past contradict each other.
 pub spec fn Past.makes_sense(self) -> Bool {
   has_root(@inventory.branches, @chosen, @inventory.branches.size) and every first: Mark {
     every second: Mark {
-      if @touches(first) and @touches(second) { agree(first, second) }
+      if @has_mark(first) and @has_mark(second) { agree(first, second) }
     }
   }
 }

@@ -8,17 +8,19 @@ spec fn are_gathered(marks: [Mark], inventory: Inventory, cutoffs: Cutoffs) -> B
 // Each ancestor's cutoff is itself a mark, so one that's past it in only one way disagrees with it.
 proof fn cutoffs_are_marked(marks: [Mark], inventory: Inventory, cutoffs: Cutoffs) {
   require is_lineage(cutoffs, inventory.branches)
-  require are_in_order(marks), are_gathered(marks, inventory, cutoffs)
-  claim every _, cutoff in cutoffs { cutoff == lineage.no_cutoff or marks.has(cutoff) }
+  require all_agree(marks), are_gathered(marks, inventory, cutoffs)
+  claim every _, cutoff in cutoffs {
+    cutoff == lineage.no_cutoff or lineage.is_marked(cutoff, marks)
+  }
 
-  prove every i in 1..cutoffs.size { marks.has(cutoffs.entry_list()[i].value) } by {
+  prove every i in 1..cutoffs.size { lineage.is_marked(cutoffs.entry_list()[i].value, marks) } by {
     lineage.cutoff_is_a_fork(cutoffs, inventory.branches, marks, i)
   }
 }
 
 proof fn nothing_abandoned_is_marked(marks: [Mark], inventory: Inventory, cutoffs: Cutoffs) {
   require is_lineage(cutoffs, inventory.branches)
-  require are_in_order(marks), are_gathered(marks, inventory, cutoffs)
+  require all_agree(marks), are_gathered(marks, inventory, cutoffs)
   claim are_kept_marks(marks, inventory, cutoffs)
 
   cutoffs_are_marked(marks, inventory, cutoffs)
@@ -32,9 +34,9 @@ proof fn snapshot_is_reached(
   cutoffs: Cutoffs,
 ) {
   require is_lineage(cutoffs, inventory.branches)
-  require are_in_order(marks), are_gathered(marks, inventory, cutoffs)
+  require all_agree(marks), are_gathered(marks, inventory, cutoffs)
   require inventory.snapshots.has(snapshot), keeps(cutoffs, snapshot.branch, snapshot.end)
-  claim has_reached(marks, snapshot.end, snapshot.finished_at)
+  claim has_reached(marks, snapshot.end, snapshot.latest())
 
   cutoffs_are_marked(marks, inventory, cutoffs)
   prove inventory.records(snapshot.branch, snapshot.mark())

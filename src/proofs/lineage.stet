@@ -7,7 +7,7 @@ pub proof fn cutoffs_are_exact(
   chosen: Str,
   id: Str,
   position: Int,
-  at: Instant,
+  at: Time,
 ) {
   require is_lineage_of(cutoffs, branches, chosen)
   claim inherits_position(branches, chosen, id, position, branches.size)
@@ -26,7 +26,7 @@ proof fn exact_from(
   generation: Int,
   id: Str,
   position: Int,
-  at: Instant,
+  at: Time,
 ) {
   require is_lineage(cutoffs, branches), 0 <= generation < cutoffs.size <= branches.size
   decreases cutoffs.size - generation
@@ -73,6 +73,12 @@ proof fn circle_has_no_root(
   }
 }
 
+pub spec fn is_marked(cutoff: Cutoff, marks: [Mark]) -> Bool {
+  any mark in marks {
+    mark.at == cutoff.at and mark.position == cutoff.position and mark.error_ms == 0
+  }
+}
+
 // A cutoff is the least time and the least position of several forks, so it might be none of their
 // marks. But it's one of them if the forks that weren't abandoned agree with each other.
 pub proof fn cutoff_is_a_fork(
@@ -91,10 +97,12 @@ pub proof fn cutoff_is_a_fork(
   }
 
   require every first in marks {
-    every second in marks { first.at > second.at or first.position <= second.position }
+    every second in marks {
+      first.latest() > second.earliest() or first.position <= second.position
+    }
   }
 
-  claim generation == 0 or marks.has(cutoffs.entry_list()[generation].value)
+  claim generation == 0 or is_marked(cutoffs.entry_list()[generation].value, marks)
 
   if generation > 0 { cutoff_is_a_fork(cutoffs, branches, marks, generation - 1) }
 }

@@ -45,7 +45,7 @@ proof fn pasts_are_exact(pasts: SharedPasts, branches: Map<Text, Branch>, cutoff
   require is_lineage(cutoffs, branches)
   require grew_from(pasts, cutoffs, branches), has_children(pasts, pasts.size, branches)
   claim every id: Text {
-    every at: Instant {
+    every at: Time {
       is_shared(pasts, id, at)
         == shares_instant(branches, cutoffs.entry_list()[0].key, id, at, branches.size)
     }
@@ -63,7 +63,7 @@ proof fn entry_is_shared(
   branches: Map<Text, Branch>,
   cutoffs: Cutoffs,
   index: Int,
-  at: Instant,
+  at: Time,
   generations: Int,
 ) {
   require is_lineage(cutoffs, branches), grew_from(pasts, cutoffs, branches)
@@ -87,7 +87,7 @@ proof fn none_is_missed(
   branches: Map<Text, Branch>,
   cutoffs: Cutoffs,
   id: Str,
-  at: Instant,
+  at: Time,
   generations: Int,
 ) {
   require is_lineage(cutoffs, branches)

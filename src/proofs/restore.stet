@@ -26,7 +26,7 @@ proof fn same_positions(past: Past, cutoffs: Cutoffs, branch: Str, position: Int
   )
 }
 
-proof fn same_instants(past: Past, cutoffs: Cutoffs, branch: Str, at: Instant) {
+proof fn same_instants(past: Past, cutoffs: Cutoffs, branch: Str, at: Time) {
   require is_cut_by(past, cutoffs)
 
   about is_cut_by(past, cutoffs), past.has_instant(branch, at)
