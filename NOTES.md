@@ -46,6 +46,7 @@ Those may be outside the years 0 to 9999. A fork's are both its `restored_to`.
 - Unknown fields, unknown branches, and an id that's repeated among the branches, or among one
   branch's logs or its snapshots, are refused. So is a circle of forks, if the chosen branch leads into it.
 - Positions and sizes are from 0 to 2^63 - 1, and all the sizes together have to fit in that too.
+- A whole number, including `time_error_ms`, is written with no point or exponent, so `5000.0` is refused.
 - As in Go, a time may have a comma before its fraction or a one-digit hour, but no leap second,
   and no lowercase `t` or `z`. Unlike in Go, an offset is at most 23:59, and the instant has to be in
   the years 0 to 9999 in UTC.

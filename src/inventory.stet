@@ -77,7 +77,7 @@ pub spec fn Inventory.can_be_totaled(self) -> Bool {
 spec fn is_on_its_branch(backup: Backup, branches: Map<Text, Branch>) -> Bool {
   branches.get(backup.branch) is some(branch)
     and if branch.fork is some(fork) {
-      backup.start >= fork.mark.position and backup.finished_at >= fork.mark.at
+      backup.start >= fork.mark.position and backup.latest() >= fork.mark.at
     }
 }
 
@@ -85,6 +85,7 @@ pub data Invalid { message: Text }
 
 // The file's own shapes, in which a time is still text.
 data Listing is Json {
+  time_error_ms: TimeError?,
   branches: List<BranchEntry>,
   snapshots: List<BackupEntry>,
   logs: List<BackupEntry>,
@@ -99,6 +100,7 @@ data BackupEntry {
   start: Position,
   end: Position,
   finished_at: Text,
+  time_error_ms: TimeError?,
   bytes: ByteCount,
 }
 
@@ -115,8 +117,9 @@ pub fn Inventory.parse(source: [u8]) -> Inventory {
   }
 
   branches = read_branches(listing.branches)
-  snapshots = read_backups("snapshots", listing.snapshots, branches)
-  logs = read_backups("logs", listing.logs, branches)
+  default_error = listing.time_error_ms else 0
+  snapshots = read_backups("snapshots", listing.snapshots, branches, default_error)
+  logs = read_backups("logs", listing.logs, branches, default_error)
 
   if snapshots.sum(each => i128(each.bytes)) + logs.sum(each => i128(each.bytes))
       > Int.max_value() {
@@ -164,7 +167,12 @@ fn read_branch(entry: BranchEntry, ids: Set<Text>) -> Branch {
   Branch { fork: Fork { parent: fork.parent, mark: Mark { at, position: fork.position } } }
 }
 
-fn read_backups(list: Str, entries: [BackupEntry], branches: Map<Text, Branch>) -> List<Backup> {
+fn read_backups(
+  list: Str,
+  entries: [BackupEntry],
+  branches: Map<Text, Branch>,
+  default_error: TimeError,
+) -> List<Backup> {
   var backups = List<Backup>(), seen = Set<(Text, Text)>()
   for index, entry in entries {
     {
@@ -172,7 +180,7 @@ fn read_backups(list: Str, entries: [BackupEntry], branches: Map<Text, Branch>) 
         fail BadField { name: "id", reason: "is listed twice for its branch" }
       }
 
-      backups.push(read_backup(entry, branches))
+      backups.push(read_backup(entry, branches, default_error))
     } catch field {
       fail field.in_entry(list, index)
     }
@@ -181,18 +189,25 @@ fn read_backups(list: Str, entries: [BackupEntry], branches: Map<Text, Branch>) 
   backups
 }
 
-fn read_backup(entry: BackupEntry, branches: Map<Text, Branch>) -> Backup {
+fn read_backup(
+  entry: BackupEntry,
+  branches: Map<Text, Branch>,
+  default_error: TimeError,
+) -> Backup {
   BackupEntry { id, start, end, bytes, .. } = entry
   branch = branches.get(entry.branch)
     else fail BadField { name: "branch", reason: "isn't a branch" }
 
   finished_at = read_instant("finished_at", entry.finished_at)
+  error_ms = entry.time_error_ms else default_error
   if end < start { fail BadField { name: "end", reason: "is before its start" } }
   if branch.fork is some(fork) {
     reason = "is before its branch's fork"
     if start < fork.mark.position { fail BadField { name: "start", reason } }
-    if finished_at < fork.mark.at { fail BadField { name: "finished_at", reason } }
+    if instant.latest(finished_at, error_ms) < fork.mark.at {
+      fail BadField { name: "finished_at", reason }
+    }
   }
 
-  Backup { id, branch: entry.branch, start, end, finished_at, bytes }
+  Backup { id, branch: entry.branch, start, end, finished_at, bytes, error_ms }
 }

@@ -54,6 +54,46 @@ test "a backup runs forward, from its branch's fork on" {
   expect refusal("160", "150") == "accepted" and refusal("02Z", "01Z") == "accepted"
 }
 
+// Gives the top level or an entry a time error, by putting it before this member.
+fn with_error(member: Str, error: Str) -> Text { `"time_error_ms": ` + "{error}, {member}" }
+
+// Returns the errors of the snapshot, which has none of its own, and of the log.
+fn errors_read(of_inventory: Str, of_log: Str) -> (Int, Int) {
+  inventory = Inventory.parse(
+    listing
+      .replace(`"logs"`, with_error(`"logs"`, of_inventory))
+      .replace(`"id": "a"`, with_error(`"id": "a"`, of_log))
+  )
+
+  (inventory.snapshots[0].error_ms, inventory.logs[0].error_ms)
+}
+
+test "a backup's own error replaces the inventory's, unless it's null" {
+  expect errors_read("5", "86400000") == (5, 86_400_000)
+  expect errors_read("86400000", "0") == (86_400_000, 0)
+  expect errors_read("5", "null") == (5, 5)
+  expect errors_read("null", "7") == (0, 7)
+}
+
+test "any other error is refused, by the field's name" {
+  (member, place) = each((`"logs"`, ""), (`"id": "s"`, "snapshots[0]."), (`"id": "a"`, "logs[0]."))
+  error = each("-1", "86400001", "99999999999999999999", "0.5", "5.0", "5e3", `"5"`, "true", "[]")
+  expect refusal(member, with_error(member, error))
+    .starts_with("the inventory: \"{place}time_error_ms\": ")
+}
+
+test "a branch or a fork can't have an error" {
+  member = each(`"id": "main"`, `"parent"`)
+  expect refusal(member, with_error(member, "0")).ends_with("isn't allowed here")
+}
+
+test "a backup is before its fork only if its latest is" {
+  listed = `"finished_at": "1970-01-01T00:00:02Z"`
+  expect refusal(listed, with_error(`"finished_at": "1970-01-01T00:00:00.9Z"`, "100")) == "accepted"
+  expect refusal(listed, with_error(`"finished_at": "1970-01-01T00:00:00.899999999Z"`, "100"))
+    == "logs[0].finished_at: is before its branch's fork"
+}
+
 test "a file that isn't JSON is named as the inventory" {
   expect refusal(listing, "") == "the inventory: must be JSON, but is empty"
   expect refusal(listing, `{"branches": [`) == "the inventory: must be JSON, but ends too soon"

@@ -33,6 +33,14 @@ test "the inventory's offsets don't matter either" with scenarios {
   })
 }
 
+test "the last of a repeated option counts" with scenarios {
+  first = "--branch main --target 2027-01-07T11:00:00Z"
+  with_tool(() => {
+    expect run_command("inventory {first} --branch retry --target 2027-01-07T14:00:00Z")
+      == CommandResult { stdout: example_plan }
+  })
+}
+
 test "an instant in a gap gets the nearest ones" with scenarios {
   with_tool(() => {
     expect run_command("inventory --branch main --target 2027-01-07T11:00:00Z")
@@ -69,5 +77,151 @@ test "a plan that can't be delivered exits with 3" with scenarios {
     process = start_command("inventory --branch retry --target 2027-01-07T14:00:00Z")
     process.close_output()
     expect process.wait_for_exit(1m) == 3
+  })
+}
+
+const nightly = backup("main/nightly", 0, 0, "02:00:00", 5000)
+
+// The name is a branch, a slash and an id. Every time from here on is on 7 January 2027.
+fn backup(name: Str, start: Int, end: Int, at: Str, bytes: Int, error_ms: Int? = none) -> Text {
+  (branch, some(id)) = name.cut('/') else panic("a name has a slash")
+  """
+    \{{error_member(error_ms)}"id": "{id}", "branch": "{branch}", "start": {start}, "end": {end},
+    "finished_at": "2027-01-07T{at}Z", "bytes": {bytes}}
+    """
+}
+
+fn error_member(error_ms: Int?) -> Text {
+  if error_ms is some(error) { "\"time_error_ms\": {error}, " } else { "" }
+}
+
+// Asks for "main", or else for "retry", which is listed only then.
+fn ask(
+  target: Str,
+  error_ms: Int?,
+  snapshots: [Text],
+  logs: [Text],
+  branch: Str = "main",
+) -> CommandResult {
+  retry = `, {"id": "retry", "fork": `
+    + `{"parent": "main", "position": 150, "restored_to": "2027-01-07T10:00:05.3Z"}}`
+
+  input = """
+    \{{error_member(error_ms)}"branches": [\{"id": "main"}{if branch == "retry" { retry } else { "" }}],
+    "snapshots": [{snapshots.join(",")}], "logs": [{logs.join(",")}]}
+    """
+
+  run_command("- --branch {branch} --target 2027-01-07T{target}", input: input)
+}
+
+// Returns the exit code and all of the report's values, with a comma before each backup.
+fn summary(result: CommandResult) -> Text {
+  var values = "{result.exit_code}"
+  for line in result.stdout.replace("2027-01-07T", "").lines() {
+    (name, some(value)) = line.trim().cut_text(": ") else continue
+    if name == `"id"` { values.add(",") }
+    if value is not "\{" | "[" { values.add(" " + value.trim_chars(ascii_set(`",`))) }
+  }
+
+  values + result.stderr
+}
+
+test "logs in one second, or out of order, get a plan within their error" with scenarios {
+  logs = [
+    backup("main/a", 0, 100, "09:00:00", 10),
+    backup("main/b", 100, 200, "09:00:00", 20),
+    backup("main/c", 200, 300, "09:30:03", 30),
+    backup("main/d", 300, 400, "09:30:00", 40),
+    backup("main/e", 400, 500, "10:00:00", 50),
+    backup("main/f", 500, 600, "11:00:00", 60),
+  ]
+
+  with_tool(() => {
+    expect summary(ask("10:59:55+01:00", 5000, [nightly], logs))
+      == "0 planned main 09:59:55Z 5150, nightly main 0 02:00:00Z 5000, a main 0 100 10, "
+        + "b main 100 200 20, c main 200 300 30, d main 300 400 40, e main 400 500 50"
+  })
+}
+
+test "a plan relies on no backup whose own error spans the target" with scenarios {
+  morning = backup("main/morning", 100, 100, "09:59:00", 4000, error_ms: 60_000)
+  logs = [
+    backup("main/a", 0, 100, "09:00:00", 10),
+    backup("main/b", 100, 200, "10:00:00", 20, error_ms: 5000),
+    backup("main/c", 200, 300, "11:00:00", 30),
+  ]
+
+  with_tool(() => {
+    expect summary(ask("09:59:55.000000001Z", none, [nightly, morning], logs))
+      == "0 planned main 09:59:55.000000001Z 5060, nightly main 0 02:00:00Z 5000, "
+        + "a main 0 100 10, b main 100 200 20, c main 200 300 30"
+  })
+}
+
+test "a gap is wider by the errors on each side of it" with scenarios {
+  noon = backup("main/noon", 300, 300, "12:00:00", 5000, error_ms: 60_000)
+  logs = [backup("main/a", 0, 100, "09:00:00", 10), backup("main/c", 200, 400, "13:00:00", 30)]
+  with_tool(() => {
+    expect summary(ask("09:00:00Z", 2500, [nightly, noon], logs))
+      == "1 unrecoverable main 09:00:00Z log_gap 08:59:57.5Z 12:01:00Z"
+  })
+}
+
+test "the history stops at the last earliest, which needn't be the last log's" with scenarios {
+  logs = [
+    backup("main/a", 0, 100, "09:59:30", 10, error_ms: 0),
+    backup("main/b", 100, 200, "10:00:00", 20),
+  ]
+
+  with_tool(() => {
+    expect summary(ask("09:59:45Z", 60_000, [nightly], logs))
+      == "1 unrecoverable main 09:59:45Z not_archived 09:59:30Z null"
+  })
+}
+
+test "logs may be listed on the wrong side of a fork, within their error" with scenarios {
+  logs = [
+    backup("main/a", 0, 100, "10:00:06", 10),
+    backup("main/b", 100, 200, "10:00:05", 20),
+    backup("retry/r1", 150, 160, "10:00:05", 3),
+    backup("retry/r2", 160, 250, "12:00:00", 7),
+  ]
+
+  with_tool(() => {
+    expect summary(ask("11:00:00Z", 1000, [nightly], logs, branch: "retry"))
+      == "0 planned retry 11:00:00Z 5040, nightly main 0 02:00:00Z 5000, a main 0 100 10, "
+        + "b main 100 150 20, r1 retry 150 160 3, r2 retry 160 250 7"
+  })
+}
+
+test "a parent's snapshot is used if it may have come before the abandoned log" with scenarios {
+  late = backup("main/late", 150, 150, "10:00:06", 4000)
+  logs = [backup("main/b", 100, 200, "10:00:05", 20), backup("retry/r", 150, 250, "12:00:00", 7)]
+  with_tool(() => {
+    expect summary(ask("10:00:07Z", 1000, [late], logs, branch: "retry"))
+      == "0 planned retry 10:00:07Z 4007, late main 150 10:00:06Z 4000, r retry 150 250 7"
+  })
+}
+
+test "a contradiction exits with 2, and names both entries" with scenarios {
+  logs = [
+    backup("main/wal-0041", 0, 100, "09:00:02", 10),
+    backup("main/wal-0042", 100, 200, "09:00:00", 20),
+  ]
+
+  message = "the history contradicts itself: it's at position 200 at 2027-01-07T09:00:00Z "
+    + `give or take 1000 ms (log "wal-0042" of branch "main"), but at 100 at `
+    + `2027-01-07T09:00:02Z give or take 1000 ms (log "wal-0041" of branch "main")`
+
+  with_tool(() => {
+    expect ask("08:00:00Z", 1000, [nightly], logs) == refused(message)
+  })
+}
+
+test "an error of over a day exits with 2" with scenarios {
+  log = backup("main/a", 0, 100, "09:00:00", 10, error_ms: 86_400_001)
+  with_tool(() => {
+    expect ask("08:00:00Z", 1000, [nightly], [log])
+      == refused(`the inventory: "logs[0].time_error_ms": must be 0 to 86400000`)
   })
 }
