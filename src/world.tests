@@ -7,45 +7,63 @@ import ./inventory { Backup, Branch, Fork, Inventory, Mark }
 import ./nearest { Nearest }
 import ./plan { Plan }
 import ./restore
-import ./samples
+import ./samples { ms }
 
 // No two changes are made at once, so a change is known by its instant. Each branch's list begins
-// with the changes that it kept from its ancestors.
-type World { inventory: Inventory, changes: Map<Text, List<Instant>>, now: Instant }
+// with the changes that it kept from its ancestors. Everything happens on a whole millisecond.
+type World {
+  inventory: Inventory,
+  changes: Map<Text, List<Instant>>,
+  true_times: Map<Text, Instant> = Map(),  // when each backup really finished, by its id
+  now_ms: Int = 0,
+}
 
-fn World.play(seed: u64, events: Int) -> World {
+fn World.play(seed: u64, events: Int, max_error_ms: Int) -> World {
   var rng = random.new(seed), branch = "b0"
   var world = World {
     inventory: Inventory { branches: Map.of_pairs([samples.root("b0")]), snapshots: [], logs: [] },
     changes: Map.of_pairs([("b0", List<Instant>())]),
-    now: 0,
   }
 
   for _ in 0..events {
-    world.now = Instant(i128(world.now) + 2)
+    world.now_ms += 2
     match rng.below(20) {
-      0..=6 => world.changes[branch].push(world.now)
+      0..=6 => world.changes[branch].push(ms(world.now_ms))
       7..=13 => world.inventory.logs.push(world.back_up(branch, rng.below(5), rng.below(6)))
       14..=16 => world.inventory.snapshots.push(world.back_up(branch, rng.below(2), rng.below(12)))
-      17 | 18 => branch = world.restore(branch, max(i128(world.now) - rng.below(24), 0))
+      17 | 18 => branch = world.restore(branch, ms(max(world.now_ms - rng.below(24), 0)))
       else => branch = "b{rng.below(world.changes.size)}"
     }
   }
 
+  for edit log in world.inventory.logs { blur(edit log, max_error_ms, edit rng) }
+  for edit snapshot in world.inventory.snapshots { blur(edit snapshot, max_error_ms, edit rng) }
   world
 }
 
-fn World.back_up(self, branch: Str, length: Int, bytes: Int) -> Backup {
+// Gives the backup an error, and lists it at any time within that.
+fn blur(edit backup: Backup, max_error_ms: Int, edit rng: random.Rng) {
+  backup.error_ms = rng.below(max_error_ms + 1)
+  backup.finished_at = shifted(backup, rng.below(2 * backup.error_ms + 1) - backup.error_ms)
+}
+
+fn shifted(backup: Backup, by_ms: Int) -> Instant {
+  Instant(i128(backup.finished_at) + i128(ms(by_ms)))
+}
+
+fn World.back_up(edit self, branch: Str, length: Int, bytes: Int) -> Backup {
   end = @changes[branch].size
   first_own = @inventory.branches[branch].fork?.mark.position else 0
   start = max(end - length, first_own)
-  Backup { id: "{i128(@now)}", branch, start, end, finished_at: @now, bytes }
+  id = "{@now_ms}"
+  @true_times[id] = ms(@now_ms)
+  Backup { id, branch, start, end, finished_at: ms(@now_ms), bytes }
 }
 
-fn World.restore(edit self, parent: Str, to: i128) -> Text {
+fn World.restore(edit self, parent: Str, to: Instant) -> Text {
   id = "b{@changes.size}"
-  kept = @state_at(parent, Instant(to))
-  mark = Mark { at: Instant(to), position: kept.size }
+  kept = @state_at(parent, to)
+  mark = Mark { at: to, position: kept.size }
   @inventory.branches[id] = Branch { fork: Fork { parent, mark } }
   @changes[id] = kept
   id
@@ -57,7 +75,7 @@ fn World.state_at(self, branch: Str, target: Instant) -> List<Instant> {
 
 // Does what an operator would, and returns the restored database's changes.
 fn World.carry_out(self, plan: Plan, target: Instant) -> List<Instant> {
-  expect @inventory.snapshots.has(plan.snapshot) and plan.snapshot.finished_at <= target
+  expect @inventory.snapshots.has(plan.snapshot) and @true_times[plan.snapshot.id] <= target
   var restored = copy @changes[plan.snapshot.branch][..plan.snapshot.start]
   var replayed = plan.snapshot.start, bytes = plan.snapshot.bytes
   for step in plan.steps {
@@ -81,23 +99,34 @@ fn World.shares_past(self, chosen: Str, branch: Str, until: Instant) -> Bool {
   until <= fork.mark.at and @shares_past(fork.parent, branch, until)
 }
 
-// The first instant, from the target on, at which the inventory says where the chosen branch was.
+// Whether a branch's change at this position is also the chosen branch's.
+fn World.shares_change(self, chosen: Str, branch: Str, position: Int) -> Bool {
+  if branch == chosen { return true }
+  fork = @inventory.branches[chosen].fork else return false
+  position < fork.mark.position and @shares_change(fork.parent, branch, position)
+}
+
+// The true time of the first record that the inventory shows to be at or after the target.
 fn World.next_known_instant(self, chosen: Str, target: Instant) -> Instant? {
-  backups = @inventory.snapshots + @inventory.logs
-  var known = backups.map(backup => (backup.branch, backup.finished_at))
+  var known = (@inventory.snapshots + @inventory.logs)
+    .filter(backup => {
+      shifted(backup, -backup.error_ms) >= target
+        and (@shares_past(chosen, backup.branch, shifted(backup, backup.error_ms))
+          or @shares_change(chosen, backup.branch, backup.end))
+    })
+    .map(backup => @true_times[backup.id])
 
   // A fork speaks for its own branch, and for each ancestor that had the same past until then.
   for id, branch in @inventory.branches {
-    fork = branch.fork else continue
+    at = branch.fork?.mark.at else continue
     for other, _ in @inventory.branches {
-      if @shares_past(id, other, fork.mark.at) { known.push((other, fork.mark.at)) }
+      if at >= target and @shares_past(id, other, at) and @shares_past(chosen, other, at) {
+        known.push(at)
+      }
     }
   }
 
-  known
-    .filter(((id, at)) => at >= target and @shares_past(chosen, id, at))
-    .map(pair => pair.1)
-    .min()
+  known.min()
 }
 
 // Whether a backup's branch has the same first `count` changes as these.
@@ -114,7 +143,7 @@ fn World.fewest_bytes(self, chosen: Str, target: Instant) -> Int? {
     from_snapshots = @inventory.snapshots
       .filter(snapshot => {
         snapshot.start == count
-          and snapshot.finished_at <= target
+          and shifted(snapshot, snapshot.error_ms) <= target
           and @shares_past(chosen, snapshot.branch, 0)
           and @agrees(snapshot, needed, snapshot.end)
       })
@@ -138,7 +167,7 @@ fn World.check_branch(self, branch: Str) -> List<Text> {
     logs: @inventory.logs.reversed(),
   }
 
-  instants = List.filled_by(Int(i128(@now)) + 2, n => Instant(n))
+  instants = List.filled_by(@now_ms + 2, n => ms(n))
   recoverable = instants.filter(at => @fewest_bytes(branch, at) is not none)
   instants.map(target => {
     decision = restore.decide(@inventory, branch, target)
@@ -167,7 +196,7 @@ fn World.check(self) -> List<Text> { @changes.keys().flat_map(branch => @check_b
 type EventCount = Int where 0 <= it <= 40
 
 test "every answer is right, in any world" (seed: u64, events: EventCount) {
-  _ = World.play(seed, events).check()
+  _ = World.play(seed, events, max_error_ms: each(0, 8)).check()
 }
 
 fn World.bytes_planned(self, branch: Str, target: Instant) -> Int? {
@@ -179,19 +208,23 @@ test "until its fork, a branch is as cheap to restore as its parent" (
   seed: u64,
   events: EventCount,
 ) {
-  world = World.play(seed, events)
+  world = World.play(seed, events, max_error_ms: each(0, 8))
   for id, branch in world.inventory.branches {
     fork = branch.fork else continue
-    for nanos in 0..=Int(i128(fork.mark.at)) {
-      target = Instant(nanos)
+    for count in 0..=Int(i128(fork.mark.at) / i128(ms(1))) {
+      target = ms(count)
       expect world.bytes_planned(fork.parent, target) == world.bytes_planned(id, target)
     }
   }
 }
 
 test "the worlds reach every kind of answer" {
+  max_error_ms = each(0, 8)
   var kinds = Set<Text>()
-  for seed in 0..100 { kinds.extend(World.play(u64(seed), 40).check()) }
+  for seed in 0..100 {
+    kinds.extend(World.play(u64(seed), 40, max_error_ms).check())
+  }
+
   expect kinds.has_all(Set.of([
     "0 branches", "3 branches", "no_snapshot", "not_archived", "log_gap",
   ]))
@@ -207,7 +240,7 @@ fn backups_listing(backups: [Backup], edit rng: random.Rng) -> Text {
     """
       \{"id": "{backup.id}", "branch": "{backup.branch}", "start": {backup.start},
       "end": {backup.end}, "finished_at": "{written(backup.finished_at, edit rng)}",
-      "bytes": {backup.bytes}}
+      "time_error_ms": {backup.error_ms}, "bytes": {backup.bytes}}
       """
   })
 
@@ -234,7 +267,7 @@ test "any world's inventory is read back whole, whatever its offsets" (
   seed: u64,
   events: EventCount,
 ) {
-  world = World.play(seed, events)
+  world = World.play(seed, events, max_error_ms: each(0, 8))
   var rng = random.new(seed)
   expect Inventory.parse(world.listing(edit rng)) == world.inventory
 }
