@@ -42,6 +42,17 @@ last=$(sed -n 's/.*"nearest_before": "\(.*\)".*/\1/p' out)
 grep -q "\"total_bytes\": $((1000 + days * 12 * (500 + 600)))," out
 test "$(grep -c '"end"' out)" = $((days * 12 * 61))
 
+# With the largest error, each log's range overlaps thousands of others.
+sed '1s/{/{"time_error_ms":86400000,/' inventory > blurred
+code=0
+"$PROGRAM" blurred --branch "$branch" --target "$last" > out || code=$?
+test "$code" = 1
+grep -q '"reason": "not_archived"' out
+
+# No log that ends on the second day is surely after its noon, so the plan goes on to the next fork.
+"$PROGRAM" blurred --branch "$branch" --target 2001-01-02T12:00:00+01:00 > out
+grep -q "\"total_bytes\": $((1000 + 2 * 12 * (500 + 600)))," out
+
 # Each of many restores goes back to the same instant from the branch before, so all speak for b0.
 awk 'BEGIN {
   print "{\"branches\":["
