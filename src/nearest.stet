@@ -43,7 +43,12 @@ fn find_windows(history: History) -> List<Window> {
   }
 
   runs = merge(history.spans)
-  history.snapshots.filter_map(snapshot => window_of(snapshot, history, runs))
+  var windows = List<Window>()
+  for snapshot in history.snapshots {
+    if window_of(snapshot, history, runs) is some(window) { windows.push(window) }
+  }
+
+  windows
 }
 
 fn window_of(snapshot: Backup, history: History, runs: [Run]) -> Window? {

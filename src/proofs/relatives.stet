@@ -41,7 +41,7 @@ proof fn all_are_branches(pasts: SharedPasts, branches: Map<Text, Branch>, cutof
   pigeonhole(pasts.entry_list(), entry => entry.key, branches.keys())
 }
 
-proof fn pasts_are_exact(pasts: SharedPasts, branches: Map<Text, Branch>, cutoffs: Cutoffs) {
+pub proof fn pasts_are_exact(pasts: SharedPasts, branches: Map<Text, Branch>, cutoffs: Cutoffs) {
   require is_lineage(cutoffs, branches)
   require grew_from(pasts, cutoffs, branches), has_children(pasts, pasts.size, branches)
   claim every id: Text {
