@@ -1,0 +1,147 @@
+// Why each record of a history is true of the chosen branch, whichever branch it came from.
+part of truth
+
+spec fn Truth.was_at(self, branch: Str, mark: Mark) -> Bool {
+  @position(branch, mark.earliest()) <= mark.position <= @position(branch, mark.latest())
+}
+
+proof fn never_goes_back(truth: Truth, branch: Str, earlier: Time, later: Time) {
+  claim if earlier <= later {
+    truth.position(branch, earlier) <= truth.position(branch, later)
+  }
+}
+
+proof fn backups_are_true(truth: Truth, backups: [Backup]) {
+  require truth.has_backups(backups)
+  claim every backup in backups { truth.was_at(backup.branch, backup.mark()) } by {
+    prove every at: Time {
+      if is_within_error(at, backup) and truth.position(backup.branch, at) == backup.end {
+        truth.was_at(backup.branch, backup.mark())
+      }
+    } by {
+      never_goes_back(truth, backup.branch, backup.earliest(), at)
+      never_goes_back(truth, backup.branch, at, backup.latest())
+    }
+  }
+}
+
+proof fn entry_is_true(truth: Truth, inventory: Inventory, id: Str, mark: Mark) {
+  require truth.bears_out(inventory)
+  claim if inventory.records(id, mark) { truth.was_at(id, mark) }
+
+  backups_are_true(truth, inventory.snapshots)
+  backups_are_true(truth, inventory.logs)
+}
+
+proof fn record_is_true(truth: Truth, past: Past, mark: Mark) {
+  require truth.bears_out(past.inventory)
+  claim if past.has_mark(mark) { truth.was_at(past.chosen, mark) }
+
+  spec branches = past.inventory.branches
+  prove every id: Text {
+    if past.inventory.records(id, mark)
+        and (past.has_instant(id, mark.latest()) or past.has_position(id, mark.position + 1)) {
+      truth.was_at(past.chosen, mark)
+    }
+  } by {
+    entry_is_true(truth, past.inventory, id, mark)
+    same_until(truth, branches, past.chosen, id, mark.latest(), branches.size)
+    same_below(truth, branches, past.chosen, id, mark.position + 1, branches.size)
+  }
+
+  prove every id: Text {
+    if has_fork_at(branches, id, mark)
+        and shares_instant(branches, past.chosen, id, mark.at, branches.size) {
+      truth.was_at(past.chosen, mark)
+    }
+  } by {
+    same_if_shared(truth, branches, past.chosen, id, mark.at, branches.size)
+  }
+}
+
+proof fn records_are_ahead(truth: Truth, past: Past, target: Instant) {
+  require truth.bears_out(past.inventory)
+  claim every mark: Mark {
+    if past.has_mark(mark) and mark.earliest() >= target {
+      truth.position(past.chosen, target) <= mark.position
+    }
+  } by {
+    record_is_true(truth, past, mark)
+    never_goes_back(truth, past.chosen, target, mark.earliest())
+  }
+}
+
+proof fn snapshots_are_behind(truth: Truth, past: Past, target: Instant) {
+  require truth.bears_out(past.inventory)
+
+  spec branches = past.inventory.branches
+  claim every snapshot in past.inventory.snapshots {
+    if past.can_use(snapshot, target) { snapshot.end <= truth.position(past.chosen, target) }
+  } by {
+    backups_are_true(truth, past.inventory.snapshots)
+    never_goes_back(truth, snapshot.branch, snapshot.latest(), target)
+    same_below(truth, branches, past.chosen, snapshot.branch, snapshot.end, branches.size)
+  }
+}
+
+proof fn same_until(
+  truth: Truth,
+  branches: Map<Text, Branch>,
+  heir: Str,
+  id: Str,
+  until: Time,
+  generations: Int,
+) {
+  require truth.has_forks(branches)
+  claim if inherits_instant(branches, heir, id, until, generations) {
+    every at: Time {
+      if at <= until { truth.position(heir, at) == truth.position(id, at) }
+    }
+  }
+
+  if generations > 0 and branches.get(heir)?.fork is some(fork) {
+    same_until(truth, branches, fork.parent, id, until, generations - 1)
+  }
+}
+
+// An ancestor that was below a fork's position hadn't come to the fork's instant yet.
+proof fn same_below(
+  truth: Truth,
+  branches: Map<Text, Branch>,
+  heir: Str,
+  id: Str,
+  position: Int,
+  generations: Int,
+) {
+  require truth.has_forks(branches)
+  claim every at: Time {
+    if inherits_position(branches, heir, id, position, generations) {
+      min(truth.position(heir, at), position) == min(truth.position(id, at), position)
+    }
+  } by {
+    if generations > 0 and branches.get(heir)?.fork is some(fork) {
+      same_below(truth, branches, fork.parent, id, position, generations - 1)
+      never_goes_back(truth, heir, fork.mark.at, at)
+      never_goes_back(truth, fork.parent, fork.mark.at, at)
+    }
+  }
+}
+
+proof fn same_if_shared(
+  truth: Truth,
+  branches: Map<Text, Branch>,
+  chosen: Str,
+  id: Str,
+  at: Time,
+  generations: Int,
+) {
+  require truth.has_forks(branches)
+  claim if shares_instant(branches, chosen, id, at, generations) {
+    truth.position(chosen, at) == truth.position(id, at)
+  }
+
+  same_until(truth, branches, chosen, id, at, branches.size)
+  if generations > 0 and branches.get(id)?.fork is some(fork) {
+    same_if_shared(truth, branches, chosen, fork.parent, at, generations - 1)
+  }
+}
