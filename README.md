@@ -20,8 +20,8 @@ for a side that has none. Its `reason` is the first of these that applies:
 
 | Reason | Meaning |
 |-|-|
-| `no_snapshot` | No snapshot in the branch's history had finished by the target. |
-| `not_archived` | The branch's history in the inventory stops before the target. |
+| `no_snapshot` | No snapshot in the branch's history had surely finished by the target. |
+| `not_archived` | The branch's history has no record that's surely at or after the target. |
 | `log_gap` | Logs are missing between every such snapshot and the target. |
 
 It exits with 0 for a plan, 1 for an instant that can't be restored, 2 for bad input and 3 if the
@@ -42,38 +42,74 @@ It's a JSON object with three lists, in any order, as in [the example](example/i
 A time is RFC 3339, with `Z` or a numeric offset, and at most nine fractional digits. Times are
 printed in UTC.
 
+## Times that are a little off
+If your catalog rounds its times, or stamps a log on upload, say how far off they can be with
+`time_error_ms`, a whole number of milliseconds from 0 to 86400000. At the top level it covers every
+backup, and is 0 by default. A log's or a snapshot's own replaces it, even if that's 0. Null is like
+leaving it out. Positions, forks and the target are always exact. This is [example/rounded.json](example/rounded.json):
+
+    {
+      "time_error_ms": 5000,
+      "branches": [{"id": "main"}],
+      "snapshots": [
+        {"id": "nightly", "branch": "main", "start": 0, "end": 0, "finished_at": "2027-01-07T02:00:00Z", "bytes": 5000, "time_error_ms": 60000}
+      ],
+      "logs": [
+        {"id": "a", "branch": "main", "start": 0, "end": 100, "finished_at": "2027-01-07T09:00:00Z", "bytes": 10},
+        {"id": "b", "branch": "main", "start": 100, "end": 200, "finished_at": "2027-01-07T09:00:00Z", "bytes": 20},
+        {"id": "c", "branch": "main", "start": 200, "end": 300, "finished_at": "2027-01-07T10:00:00Z", "bytes": 30}
+      ]
+    }
+
+A backup finished at some instant from its *earliest*, `finished_at` minus its error, to its *latest*,
+`finished_at` plus its error. So `nightly` can be used from 02:01:00 on. A target up to 08:59:55 needs
+only `a`, a later one needs all three logs, and one after 09:59:55 is `not_archived`.
+
+Without the error, `a` and `b` would contradict each other, since one has the higher position and
+its latest is at or before the other's earliest. That exits with 2, and the message names both.
+
+**A plan is only as safe as the error that's declared.** If a time is further off than that, a plan
+may stop short of the target, or start from a snapshot that finished after it, with no warning.
+
 ## What's proved
 These hold for any inventory that the reader accepts, any branch and any target. They're the claims
 of `decide` in [src/restore.stet](src/restore.stet), which `main` calls, and
 [src/rules.stet](src/rules.stet) defines their terms.
 
-A *record* is a time and a position that a fork, a log or a snapshot gives. A branch's history has
-all of its own records, and each ancestor's up to the earliest instant that a restore in between
-went back to. It also has the fork of any other restore to an instant in that past, such as a
-child's. The *goal* is the position of the history's first record at or after the target.
+A *record* is the earliest, the latest and the position that a fork, a log or a snapshot gives. A
+branch's history has all of its own records. It has an ancestor's if its latest is at or before the
+earliest instant that a restore in between went back to, or its position is below all of those forks.
+It also has the fork of any other restore to an instant in that past, such as a child's. The *goal* is
+the lowest position among the history's records whose earliest is at or after the target.
 
-- A plan's snapshot finished by the target. No backup of the snapshot's branch, and no restore from
-  that branch, shows that an abandoned change had been made when it finished.
+- A plan's snapshot has its latest at or before the target. No backup of the snapshot's branch, and no
+  restore from that branch, shows that an abandoned change had surely been made by its earliest.
 - A plan's snapshot and logs are in the inventory, belong to the chosen branch or an ancestor, and
   hold or replay nothing past any fork on the way to that branch.
 - A plan's logs join with no gap or overlap, from the snapshot's start to the goal. That's never
-  short of the snapshot's end, or of any position that the history records by the target.
+  short of the snapshot's end, or of any position that the history surely records by the target.
 - There's a plan exactly when such a snapshot has every change from its start to the goal in such
   logs. Its total is right, and no other way to the goal reads fewer bytes. Of those that read as
-  many, none has a snapshot that finished later.
+  many, none has a snapshot that's listed as finishing later.
 - Otherwise the reason is the first in the table above that applies. Asking for an instant that's
   offered gets a plan, and no nearer one on that side does. A side is null only if none on it does.
 - A branch is refused as bad input exactly when it doesn't lead back to a branch with no fork, or
-  two records contradict each other that are in its history by their time or their next change.
-  The fork of a child or of a side branch counts only by its time.
+  two of its history's records contradict each other.
 - Deciding always ends, and never panics or overflows, though it could run out of memory.
+
+Suppose too that each backup really finished within its error, and that the positions and forks are
+true. Then, wherever in their ranges the true times lie ([src/truth.stet](src/truth.stet)):
+
+- No two records of a history contradict each other.
+- A plan's snapshot had really finished by the target, and holds no later change. Its logs reach
+  every change that the branch had really made by then.
 
 Around that:
 
 - An accepted time is the instant that Go returned for its text, and has at most nine fractional
   digits. The planner is given no offset.
-- In an accepted inventory, no backup starts or finishes before its own branch's fork, and the sizes
-  add up to a 64-bit number.
+- In an accepted inventory, no backup starts, or has its latest, before its own branch's fork, and
+  the sizes add up to a 64-bit number.
 - A report is of the decision for the branch and the target on the command line. Once there is one,
   all of it is printed, or the command exits with 3.
 - The inventory that's named on the command line is opened, and all that's read is parsed.
@@ -86,13 +122,16 @@ lists, and they leave it to the restore to stop at the first change after the ta
 - That Go reads a time rightly, and so that the offset makes no difference, and that other bad
   times are refused. The tests call the real Go library, with every offset.
 - That an inventory's JSON is read as it was written, and that a bad one is refused and no
-  other. Generated inventories are written out with random offsets and read back.
+  other. That includes which error a backup gets, and that one whose latest isn't before its fork is
+  accepted. Generated inventories are written out with random offsets and errors, and read back.
 - That the report's JSON says what was decided, and that 0 and 1 are the right way round. Generated
   plans and refusals are read back from what's printed.
 - That the inventory's order doesn't matter, even between backups that tie.
-- That a plan restores the right data. Tests simulate databases with random restores and lost logs,
-  carry out the plan for every instant of every branch, and compare each answer with a slow model.
+- That a contradiction's message names the right two entries, and the same two in any order.
+- That a plan restores the right data. Tests simulate databases with random restores, lost logs and
+  times that are off, carry out the plan for every millisecond of every branch, and compare each answer
+  with a slow model.
 
 The ranges of positions, sizes and instants are checked at run time, as each is read.
 
-Half a million logs across 336 branches take about 2 seconds and 250 MB.
+Half a million logs across 336 branches take about 2 seconds and 270 MB, whatever their errors.

@@ -4,6 +4,7 @@ import server/scenarios { CommandResult, run_command, start_command }
 const example: Str = embed "../example/inventory.json"
 const example_plan: Str = embed "../example/planned.json"
 const example_refusal: Str = embed "../example/unrecoverable.json"
+const example_rounded: Str = embed "../example/rounded.json"
 
 fn with_tool(scene: fn()) {
   scenarios.run(main, autostart: false, files: [("inventory", example)], scene)
@@ -77,6 +78,22 @@ test "a plan that can't be delivered exits with 3" with scenarios {
     process = start_command("inventory --branch retry --target 2027-01-07T14:00:00Z")
     process.close_output()
     expect process.wait_for_exit(1m) == 3
+  })
+}
+
+test "the example of rounded times does what README.md says" with scenarios {
+  with_tool(() => {
+    for (target, expected) in [
+      ("02:00:59.999999999", "no_snapshot"),
+      ("02:01:00", `"total_bytes": 5010`),
+      ("08:59:55", `"total_bytes": 5010`),
+      ("08:59:55.000000001", `"total_bytes": 5060`),
+      ("09:59:55", `"total_bytes": 5060`),
+      ("09:59:55.000000001", "not_archived"),
+    ] {
+      result = run_command("- --branch main --target 2027-01-07T{target}Z", input: example_rounded)
+      expect result.stdout.contains(expected)
+    }
   })
 }
 
