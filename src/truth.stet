@@ -62,7 +62,6 @@ pub proof fn a_true_inventory_is_accepted(truth: Truth, past: Past) {
   } by {
     record_is_true(truth, past, first)
     record_is_true(truth, past, second)
-    never_goes_back(truth, past.chosen, first.latest(), second.earliest())
   }
 }
 

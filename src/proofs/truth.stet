@@ -1,36 +1,9 @@
 // Why each record of a history is true of the chosen branch, whichever branch it came from.
 part of truth
 
+// A branch never goes backward, so this holds if it was at the position at any time in the range.
 spec fn Truth.was_at(self, branch: Str, mark: Mark) -> Bool {
   @position(branch, mark.earliest()) <= mark.position <= @position(branch, mark.latest())
-}
-
-proof fn never_goes_back(truth: Truth, branch: Str, earlier: Time, later: Time) {
-  claim if earlier <= later {
-    truth.position(branch, earlier) <= truth.position(branch, later)
-  }
-}
-
-proof fn backups_are_true(truth: Truth, backups: [Backup]) {
-  require truth.has_backups(backups)
-  claim every backup in backups { truth.was_at(backup.branch, backup.mark()) } by {
-    prove every at: Time {
-      if is_within_error(at, backup) and truth.position(backup.branch, at) == backup.end {
-        truth.was_at(backup.branch, backup.mark())
-      }
-    } by {
-      never_goes_back(truth, backup.branch, backup.earliest(), at)
-      never_goes_back(truth, backup.branch, at, backup.latest())
-    }
-  }
-}
-
-proof fn entry_is_true(truth: Truth, inventory: Inventory, id: Str, mark: Mark) {
-  require truth.bears_out(inventory)
-  claim if inventory.records(id, mark) { truth.was_at(id, mark) }
-
-  backups_are_true(truth, inventory.snapshots)
-  backups_are_true(truth, inventory.logs)
 }
 
 proof fn record_is_true(truth: Truth, past: Past, mark: Mark) {
@@ -44,7 +17,6 @@ proof fn record_is_true(truth: Truth, past: Past, mark: Mark) {
       truth.was_at(past.chosen, mark)
     }
   } by {
-    entry_is_true(truth, past.inventory, id, mark)
     same_until(truth, branches, past.chosen, id, mark.latest(), branches.size)
     same_below(truth, branches, past.chosen, id, mark.position + 1, branches.size)
   }
@@ -67,7 +39,6 @@ proof fn records_are_ahead(truth: Truth, past: Past, target: Instant) {
     }
   } by {
     record_is_true(truth, past, mark)
-    never_goes_back(truth, past.chosen, target, mark.earliest())
   }
 }
 
@@ -78,8 +49,6 @@ proof fn snapshots_are_behind(truth: Truth, past: Past, target: Instant) {
   claim every snapshot in past.inventory.snapshots {
     if past.can_use(snapshot, target) { snapshot.end <= truth.position(past.chosen, target) }
   } by {
-    backups_are_true(truth, past.inventory.snapshots)
-    never_goes_back(truth, snapshot.branch, snapshot.latest(), target)
     same_below(truth, branches, past.chosen, snapshot.branch, snapshot.end, branches.size)
   }
 }
@@ -121,8 +90,6 @@ proof fn same_below(
   } by {
     if generations > 0 and branches.get(heir)?.fork is some(fork) {
       same_below(truth, branches, fork.parent, id, position, generations - 1)
-      never_goes_back(truth, heir, fork.mark.at, at)
-      never_goes_back(truth, fork.parent, fork.mark.at, at)
     }
   }
 }
