@@ -1,7 +1,10 @@
 # Notes
 
 ## Open questions
-None.
+- With `--whole-seconds`, what should be offered if rounding gives an instant that can't be restored?
+  Say that only 12:00:00.25 to 12:00:00.75 can be. Rounding gives 12:00:01, which would be refused, and
+  that breaks rule 6. For now rule 6 wins: the offer is the next whole second on that side that gets a
+  plan, however far away, or null if there's none. Without the option, 12:00:00.25 is still offered.
 
 ## Rules that must always hold
 1. My restore never starts from a snapshot that finished after the instant I asked for.
@@ -11,8 +14,10 @@ None.
    be misread is refused.
 5. If the rules below let my instant be restored, I get a plan, and none that they allow reads fewer bytes.
 6. If they don't, the instants that I'm offered get a plan, and none that does is nearer, to the nanosecond.
+   With `--whole-seconds`, they still get a plan, never have a fraction, and no whole second that gets one is nearer.
 7. If each backup really finished within its error, and the inventory is otherwise true, it's never
    refused for its times, and rules 1 to 3 hold wherever in their ranges the true times lie.
+8. `--whole-seconds` never changes a plan, a reason or an exit code.
 
 ## Other rules
 A backup finished from its *earliest* to its *latest*: `finished_at` minus and plus its `time_error_ms`.
@@ -42,6 +47,8 @@ Those may be outside the years 0 to 9999. A fork's are both its `restored_to`.
 - If an ancestor's records contradict each other only after the fork, the child isn't refused, and the
   ancestor's logs are still replayed up to the fork.
 - A backup is refused if it starts before its own branch's fork, or its latest is before `restored_to`.
+- `--whole-seconds` moves only the offered instants, and only away from the target. Nothing is rounded up
+  into the year 10000, so that side is null. The target and the inventory's times keep their fractions.
 - If `--target` or `--branch` is repeated, the last one counts, and the report names it.
 - Unknown fields, unknown branches, and an id that's repeated among the branches, or among one
   branch's logs or its snapshots, are refused. So is a circle of forks, if the chosen branch leads into it.
