@@ -38,6 +38,34 @@ pub fn latest(listed: Instant, error: TimeError) -> Time {
   Time(i128(listed) + error * nanos_per_ms)
 }
 
+// How finely an instant may be given.
+pub type Precision = nanoseconds | whole_seconds
+
+pub spec fn Precision.allows(self, at: Instant) -> Bool {
+  self is :nanoseconds or i128(at) % 1_000_000_000 == 0
+}
+
+pub fn Instant.round_down(self, precision: Precision) -> Instant {
+  claim result <= self and precision.allows(result)
+  claim every at: Instant {
+    if at <= self and precision.allows(at) { at <= result }
+  }
+
+  if precision is :nanoseconds { return self }
+  Instant(i128(self) - i128(self).floor_mod(nanos_per_second))
+}
+
+// Returns none if rounding would leave the year 9999.
+pub fn Instant.round_up(self, precision: Precision) -> Instant? {
+  claim if result is some(rounded) { rounded >= self and precision.allows(rounded) }
+  claim every at: Instant {
+    if at >= self and precision.allows(at) { result is some(rounded) and rounded <= at }
+  }
+
+  if precision is :nanoseconds { return self }
+  Instant.of(i128(self) + (-i128(self)).floor_mod(nanos_per_second))
+}
+
 pub table Problem | message: Str {
   malformed       | "isn't a valid time such as 2027-01-08T14:30:00+01:00"
   no_offset       | "needs an offset, such as Z or +01:00"

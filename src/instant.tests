@@ -76,3 +76,27 @@ test "every offset up to 23:59 is applied, and no larger one is accepted" {
     }
   }
 }
+
+test "any fraction is rounded to a whole second, before 1970 too" {
+  (second, next) = each(
+    ("2027-01-07T09:00:00", "2027-01-07T09:00:01"),
+    ("1969-12-31T23:59:59", "1970-01-01T00:00:00"),
+    ("0000-01-01T00:00:00", "0000-01-01T00:00:01"),
+  )
+
+  at = parse("{second}.{each("000000001", "5", "999999999")}Z")
+  expect at.round_down(:whole_seconds).utc() == "{second}Z"
+  expect at.round_up(:whole_seconds)?.utc() == "{next}Z"
+  expect at.round_down(:nanoseconds) == at and at.round_up(:nanoseconds) == at
+}
+
+test "a whole second isn't moved" {
+  at = parse(each("0000-01-01T00:00:00Z", "1969-12-31T23:59:59Z", "9999-12-31T23:59:59Z"))
+  expect at.round_down(:whole_seconds) == at and at.round_up(:whole_seconds) == at
+}
+
+test "nothing is rounded up into the year 10000" {
+  at = each(parse("9999-12-31T23:59:59.000000001Z"), end_of_time)
+  expect at.round_up(:whole_seconds) is none
+  expect at.round_down(:whole_seconds).utc() == "9999-12-31T23:59:59Z"
+}
