@@ -1,6 +1,6 @@
 // Finds the recoverable instants on each side of one that can't be recovered.
 import ./history { History, Span }
-import ./instant { Instant }
+import ./instant { Instant, Precision }
 import ./inventory { Backup, Position }
 import ./plan { is_recoverable, reaches }
 import ./routes { holds, is_covered }
@@ -25,30 +25,44 @@ pub spec fn are_nearest(nearest: Nearest, target: Instant, passes: fn(Instant) -
     }
 }
 
-pub fn find(history: History, target: Instant) -> Nearest {
+pub fn find(history: History, target: Instant, precision: Precision) -> Nearest {
   proved require not is_recoverable(history, target)
-  claim are_nearest(result, target, at => is_recoverable(history, at))
+  claim are_nearest(result, target, at => precision.allows(at) and is_recoverable(history, at))
 
-  windows = find_windows(history)
+  windows = find_windows(history, precision)
   Nearest {
     before: windows.map(window => window.last).filter(last => last < target).max(),
     after: windows.map(window => window.first).filter(first => first > target).min(),
   }
 }
 
-fn find_windows(history: History) -> List<Window> {
-  claim every window in result { window.first <= window.last }
+fn find_windows(history: History, precision: Precision) -> List<Window> {
+  claim every window in result {
+    window.first <= window.last and precision.allows(window.first) and precision.allows(window.last)
+  }
+
   claim every at: Instant {
-    is_recoverable(history, at) == any window in result { window.first <= at <= window.last }
+    if precision.allows(at) {
+      is_recoverable(history, at) == any window in result { window.first <= at <= window.last }
+    }
   }
 
   runs = merge(history.spans)
   var windows = List<Window>()
   for snapshot in history.snapshots {
-    if window_of(snapshot, history, runs) is some(window) { windows.push(window) }
+    exact = window_of(snapshot, history, runs) else continue
+    if exact.narrowed_to(precision) is some(window) { windows.push(window) }
   }
 
   windows
+}
+
+// Rounds both ends inward, so that they can still be restored. A window that lies between two whole
+// seconds has neither to offer.
+fn Window.narrowed_to(self, precision: Precision) -> Window? {
+  first = try @first.round_up(precision)
+  last = @last.round_down(precision)
+  if first <= last { Window { first, last } } else { none }
 }
 
 fn window_of(snapshot: Backup, history: History, runs: [Run]) -> Window? {

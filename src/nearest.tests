@@ -1,8 +1,14 @@
+import ./instant
 import ./inventory { Inventory }
-import ./samples { backup, forked_inventory, history_of }
+import ./samples { backup, forked_inventory, history_of, ms, root }
 
-fn nearest_on(inventory: Inventory, branch: Str, target: Instant) -> (Instant?, Instant?) {
-  nearest = find(history_of(inventory, branch), target)
+fn nearest_on(
+  inventory: Inventory,
+  branch: Str,
+  target: Instant,
+  precision: Precision = :nanoseconds,
+) -> (Instant?, Instant?) {
+  nearest = find(history_of(inventory, branch), target, precision)
   (nearest.before, nearest.after)
 }
 
@@ -31,4 +37,48 @@ test "without logs, only a snapshot of an idle database can be restored" {
   expect nearest_on(inventory, "main", 15) == (none, none)
   inventory.snapshots[0].start = 100
   expect nearest_on(inventory, "main", 15) == (10, none)
+}
+
+// Only these stretches can be restored, each from a first instant to a last, and in order.
+fn restorable_in(stretches: [(Instant, Instant)]) -> Inventory {
+  var inventory = Inventory { branches: Map.of_pairs([root("main")]), snapshots: [], logs: [] }
+  for n, (first, last) in stretches {
+    inventory.snapshots.push(backup("main/{n}", n, n, at: first))
+    inventory.logs.push(backup("main/{n}", n, n, at: last))
+  }
+
+  inventory
+}
+
+test "whole seconds are offered on the far side of the nearest instants" {
+  inventory = restorable_in([(ms(500), ms(2900)), (ms(3000, nanos: 1), ms(9000))])
+  expect nearest_on(inventory, "main", each(ms(2950), ms(3000)), :whole_seconds)
+    == (ms(2000), ms(4000))
+}
+
+test "a stretch with no whole second in it is passed over, on either side" {
+  inventory = restorable_in([
+    (ms(500), ms(1500)),
+    (ms(3000, nanos: 1), ms(4000, nanos: -1)),
+    (ms(6250), ms(6750)),
+    (ms(8500), ms(9500)),
+  ])
+
+  expect nearest_on(inventory, "main", ms(5000)) == (ms(4000, nanos: -1), ms(6250))
+  expect nearest_on(inventory, "main", ms(5000), :whole_seconds) == (ms(1000), ms(9000))
+}
+
+test "a side is empty if no whole second on it can be restored" {
+  inventory = restorable_in([(ms(3250), ms(3750)), (ms(6250), ms(6750))])
+  expect nearest_on(inventory, "main", ms(5000), :whole_seconds) == (none, none)
+}
+
+test "a stretch that only touches a whole second offers it" {
+  inventory = restorable_in([(ms(3000), ms(3750)), (ms(6250), ms(7000))])
+  expect nearest_on(inventory, "main", ms(5000), :whole_seconds) == (ms(3000), ms(7000))
+}
+
+test "the last second of 9999 has no whole second after it" {
+  inventory = restorable_in([(instant.parse("9999-12-31T23:59:59.5Z"), instant.end_of_time)])
+  expect nearest_on(inventory, "main", 0, :whole_seconds) == (none, none)
 }

@@ -2,7 +2,7 @@
 part proofs/restore
 
 import ./history { History, Span }
-import ./instant { Instant, Time }
+import ./instant { Instant, Precision, Time }
 import ./inventory { Backup, Inventory, Mark, Position }
 import ./lineage { Cutoffs }
 import ./nearest { Nearest, are_nearest }
@@ -12,7 +12,13 @@ import ./rules { Past }
 
 pub type Decision = planned(Plan) | unrecoverable(Obstacle, Nearest)
 
-pub fn decide(inventory: Inventory, branch: Str, target: Instant) -> Decision {
+// The precision is that of the instants to offer. The target is always taken as it is.
+pub fn decide(
+  inventory: Inventory,
+  branch: Str,
+  target: Instant,
+  precision: Precision = :nanoseconds,
+) -> Decision {
   spec past = Past { inventory, chosen: branch }
   proved require inventory.can_be_totaled()
   claim never panics
@@ -56,7 +62,7 @@ pub fn decide(inventory: Inventory, branch: Str, target: Instant) -> Decision {
 
   // Rule 6.
   claim if succeeds and result is :unrecoverable(_, instants) {
-    are_nearest(instants, target, at => past.can_restore(at))
+    are_nearest(instants, target, at => precision.allows(at) and past.can_restore(at))
   }
 
   // A refusal gives the first reason that applies.
@@ -81,7 +87,7 @@ pub fn decide(inventory: Inventory, branch: Str, target: Instant) -> Decision {
 
   match plan.find(history, target) {
     :planned(found) => :planned(found)
-    :blocked(obstacle) => :unrecoverable(obstacle, nearest.find(history, target))
+    :blocked(obstacle) => :unrecoverable(obstacle, nearest.find(history, target, precision))
   }
 }
 
