@@ -1,4 +1,4 @@
-// restore-route INVENTORY --branch ID --target TIME
+// restore-route INVENTORY --branch ID --target TIME [--whole-seconds]
 //
 // Prints the cheapest plan that restores a branch to an instant, or else the nearest instants that
 // can be restored.
@@ -6,7 +6,7 @@ import cli
 import io
 import json
 import system
-import ./instant
+import ./instant { Precision }
 import ./inventory { Invalid, Inventory }
 import ./report
 import ./restore
@@ -16,6 +16,7 @@ data Request {
   inventory: cli.FileOrDash,  // the backup inventory in JSON, or - for standard input
   branch: Text,               // the branch whose history to follow
   target: Text,               // the instant, with its offset, such as 2027-01-08T14:30:00+01:00
+  whole_seconds: Bool,        // offer the nearest instants in whole seconds, with no fraction
 }
 
 Request is cli.Cli {
@@ -30,12 +31,14 @@ table Exit      | code: u8 {
 }
 
 fn answer(request: Request) -> (Exit, Text) {
-  // The output reports the decision for the requested branch and time, on the inventory as read.
+  spec wanted = if request.whole_seconds { Precision.whole_seconds } else { Precision.nanoseconds }
+
+  // The output reports the decision for what was requested, on the inventory as read.
   claim if succeeds {
     any instant.parse(text) returned target {
       text == request.target
         and any Inventory.parse(_) returned inventory {
-          match restore.decide(inventory, request.branch, target) {
+          match restore.decide(inventory, request.branch, target, wanted) {
             :planned(found) => result == (:planned, report.planned(request.branch, target, found))
             :unrecoverable(reason, instants) => result
               == (:unrecoverable, report.unrecoverable(request.branch, target, reason, instants))
@@ -59,7 +62,8 @@ fn answer(request: Request) -> (Exit, Text) {
     fail Invalid { message: "{e}" }
   }
 
-  match restore.decide(Inventory.parse(source), request.branch, target) {
+  precision: Precision = if request.whole_seconds { :whole_seconds } else { :nanoseconds }
+  match restore.decide(Inventory.parse(source), request.branch, target, precision) {
     :planned(found) => (:planned, report.planned(request.branch, target, found))
     :unrecoverable(reason, instants) => {
       (:unrecoverable, report.unrecoverable(request.branch, target, reason, instants))

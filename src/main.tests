@@ -5,6 +5,7 @@ const example: Str = embed "../example/inventory.json"
 const example_plan: Str = embed "../example/planned.json"
 const example_refusal: Str = embed "../example/unrecoverable.json"
 const example_rounded: Str = embed "../example/rounded.json"
+const example_fractions: Str = embed "../example/fractions.json"
 
 fn with_tool(scene: fn()) {
   scenarios.run(main, autostart: false, files: [("inventory", example)], scene)
@@ -112,7 +113,17 @@ fn error_member(error_ms: Int?) -> Text {
   if error_ms is some(error) { "\"time_error_ms\": {error}, " } else { "" }
 }
 
-// Asks for "main", or else for "retry", which is listed only then.
+// Lists "main", and "retry" too if that's the branch.
+fn listing(error_ms: Int?, snapshots: [Text], logs: [Text], branch: Str = "main") -> Text {
+  retry = `, {"id": "retry", "fork": `
+    + `{"parent": "main", "position": 150, "restored_to": "2027-01-07T10:00:05.3Z"}}`
+
+  """
+    \{{error_member(error_ms)}"branches": [\{"id": "main"}{if branch == "retry" { retry } else { "" }}],
+    "snapshots": [{snapshots.join(",")}], "logs": [{logs.join(",")}]}
+    """
+}
+
 fn ask(
   target: Str,
   error_ms: Int?,
@@ -120,14 +131,7 @@ fn ask(
   logs: [Text],
   branch: Str = "main",
 ) -> CommandResult {
-  retry = `, {"id": "retry", "fork": `
-    + `{"parent": "main", "position": 150, "restored_to": "2027-01-07T10:00:05.3Z"}}`
-
-  input = """
-    \{{error_member(error_ms)}"branches": [\{"id": "main"}{if branch == "retry" { retry } else { "" }}],
-    "snapshots": [{snapshots.join(",")}], "logs": [{logs.join(",")}]}
-    """
-
+  input = listing(error_ms, snapshots, logs, branch)
   run_command("- --branch {branch} --target 2027-01-07T{target}", input: input)
 }
 
@@ -240,5 +244,94 @@ test "an error of over a day exits with 2" with scenarios {
   with_tool(() => {
     expect ask("08:00:00Z", 1000, [nightly], [log])
       == refused(`the inventory: "logs[0].time_error_ms": must be 0 to 86400000`)
+  })
+}
+
+fn ask_whole(target: Str, input: Str = example_fractions, branch: Str = "main") -> CommandResult {
+  run_command("- --branch {branch} --target {target} --whole-seconds", input: input)
+}
+
+test "fractions are offered, unless --whole-seconds moves them outward" with scenarios {
+  with_tool(() => {
+    exact = run_command("- --branch main --target 2027-01-07T10:00:00Z", input: example_fractions)
+    expect summary(exact) == "1 unrecoverable main 10:00:00Z log_gap 09:00:00.731942Z 12:00:00.25Z"
+
+    stdout = exact.stdout.replace("09:00:00.731942Z", "09:00:00Z").replace("00.25Z", "01Z")
+    expect ask_whole("2027-01-07T10:00:00Z") == CommandResult { exit_code: 1, stdout }
+  })
+}
+
+test "--whole-seconds moves neither a whole second nor the target" with scenarios {
+  input = example_fractions.replace("12:00:00.25Z", "13:00:00+01:00").replace("00.731942Z", "00Z")
+  with_tool(() => {
+    expect summary(ask_whole("2027-01-07T11:00:00.5+01:00", input))
+      == "1 unrecoverable main 10:00:00.5Z log_gap 09:00:00Z 12:00:00Z"
+  })
+}
+
+test "--whole-seconds may come before the other options, and leaves a null" with scenarios {
+  command = "- --whole-seconds --branch main --target 2027-01-07T02:00:00.25Z"
+  with_tool(() => {
+    expect summary(run_command(command, input: example_fractions))
+      == "1 unrecoverable main 02:00:00.25Z no_snapshot null 02:00:01Z"
+  })
+}
+
+test "--whole-seconds leaves a plan's fractions" with scenarios {
+  with_tool(() => {
+    expect summary(ask_whole("2027-01-07T12:00:00.3Z"))
+      == "0 planned main 12:00:00.3Z 6040, noon main 300 12:00:00.25Z 6000, d main 300 400 40"
+  })
+}
+
+test "--whole-seconds rounds after the error is allowed for, on a fork too" with scenarios {
+  retry = `{"id": "retry", "fork": `
+    + `{"parent": "main", "position": 50, "restored_to": "2027-01-07T08:00:00.125Z"}}`
+
+  input = example_fractions
+    .replace(`"branches": [`, `"time_error_ms": 1500, "branches": [` + retry + ",")
+    .replace(`"logs": [`, `"logs": [` + backup("retry/a", 50, 90, "15:00:00.2", 7) + ",")
+
+  with_tool(() => {
+    expect summary(ask_whole("2027-01-07T16:00:00Z", input, branch: "retry"))
+      == "1 unrecoverable retry 16:00:00Z not_archived 14:59:58Z null"
+  })
+}
+
+test "--whole-seconds rounds the same way before 1970" with scenarios {
+  snapshots = [
+    backup("main/s", 0, 0, "20:00:00", 5),
+    backup("main/t", 30, 30, "23:59:59.000000001", 5),
+  ]
+  logs = [backup("main/a", 0, 10, "22:00:00.75", 1), backup("main/c", 30, 40, "01:00:00", 1)]
+  input = listing(none, snapshots, logs)
+    .replace("2027-01-07T01", "1970-01-01T01")
+    .replace("2027-01-07", "1969-12-31")
+
+  with_tool(() => {
+    expect summary(ask_whole("1969-12-31T23:00:00Z", input))
+      == "1 unrecoverable main 1969-12-31T23:00:00Z log_gap "
+        + "1969-12-31T22:00:00Z 1970-01-01T00:00:00Z"
+  })
+}
+
+test "--whole-seconds doesn't offer a second that would be refused" with scenarios {
+  input = example_fractions.replace("13:00:00.999999999Z", "12:00:00.75Z")
+  with_tool(() => {
+    expect ask_whole("2027-01-07T12:00:00.25Z", input).exit_code == 0
+    expect ask_whole("2027-01-07T12:00:01Z", input).exit_code == 1
+    expect summary(ask_whole("2027-01-07T10:00:00Z", input))
+      == "1 unrecoverable main 10:00:00Z log_gap 09:00:00Z null"
+  })
+}
+
+test "--whole-seconds takes no value, and doesn't excuse bad input" with scenarios {
+  target = "2027-01-07T10:00:00"
+  with_tool(() => {
+    expect ask_whole("{target}.0000000001Z")
+      == refused("--target: \"{target}.0000000001Z\" has more than 9 fractional digits")
+
+    result = run_command("inventory --branch main --target {target}Z --whole-seconds=true")
+    expect result.exit_code == 2 and result.stdout == ""
   })
 }

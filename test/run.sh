@@ -38,6 +38,10 @@ diff plan out
 expect_exit 1 inventory --branch main --target 2027-01-07T09:00:00.000000001Z
 expect_text out '"nearest_before": "2027-01-07T09:00:00Z"'
 
+sed 's/02:00:00Z/02:00:00.000000001Z/' inventory > fractions
+expect_exit 1 fractions --branch main --target 2027-01-07T01:00:00Z --whole-seconds
+expect_text out '"nearest_after": "2027-01-07T02:00:01Z"'
+
 expect_exit 2 inventory --branch main --target 2027-01-07T09:00:00.0000000001Z
 expect_text err 'more than 9 fractional digits'
 
@@ -46,3 +50,4 @@ expect_text err 'needs an offset'
 
 expect_exit 0 --help
 expect_text out usage
+expect_text out --whole-seconds
