@@ -230,6 +230,68 @@ test "the worlds reach every kind of answer" {
   ]))
 }
 
+// A world that's run this much slower has a whole second at every fifth millisecond of its own.
+const slowdown = 200
+
+fn slowed(at: Instant) -> Instant { Instant(i128(at) * slowdown) }
+
+fn slowed_backup(backup: Backup) -> Backup {
+  Backup { ..backup, finished_at: slowed(backup.finished_at), error_ms: backup.error_ms * slowdown }
+}
+
+fn World.slowed_inventory(self) -> Inventory {
+  Inventory {
+    branches: Map.of_pairs(@inventory.branches.map((id, branch) => {
+      fork = branch.fork else return samples.root(id)
+      samples.forked(id, fork.parent, fork.mark.position, slowed(fork.mark.at))
+    })),
+    snapshots: @inventory.snapshots.map(slowed_backup),
+    logs: @inventory.logs.map(slowed_backup),
+  }
+}
+
+// Checks every instant of one branch, and returns how many offers rounding alone would get wrong.
+fn World.check_whole_seconds(self, branch: Str) -> Int {
+  inventory = @slowed_inventory()
+  instants = List.filled_by(@now_ms + 2, n => ms(n))
+  seconds = instants
+    .filter(at => not slowed(at).utc().contains(".") and @fewest_bytes(branch, at) is not none)
+    .map(slowed)
+
+  instants.map(slowed).count(target => {
+    decision = restore.decide(inventory, branch, target, :whole_seconds)
+    usual = restore.decide(inventory, branch, target)
+    :unrecoverable(obstacle, exact) = usual else {
+      expect decision == usual
+      return false
+    }
+
+    before = seconds.filter(at => at < target).max()
+    after = seconds.filter(at => at > target).min()
+    expect decision == :unrecoverable(obstacle, Nearest { before, after })
+    before != exact.before?.round_down(:whole_seconds)
+      or after != exact.after?.round_up(:whole_seconds)
+  })
+}
+
+test "whole seconds change only the offers, to the nearest that get a plan" (
+  seed: u64,
+  events: EventCount,
+) {
+  world = World.play(seed, events, max_error_ms: each(0, 8))
+  for branch in world.changes.keys() { _ = world.check_whole_seconds(branch) }
+}
+
+test "the worlds reach offers that rounding alone would get wrong" {
+  max_error_ms = each(0, 8)
+  var wrong = 0
+  for seed in 0..100 {
+    wrong += World.play(u64(seed), 40, max_error_ms).check_whole_seconds("b0")
+  }
+
+  expect wrong > 0
+}
+
 // Writes the instant with any offset from -23:59 to +23:59.
 fn written(at: Instant, edit rng: random.Rng) -> Text {
   Timestamp.from_nanos(Int(i128(at))).format_with_offset(rng.below(2879) - 1439)

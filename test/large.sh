@@ -49,6 +49,13 @@ code=0
 test "$code" = 1
 grep -q '"reason": "not_archived"' out
 
+# With an error of a millisecond, the last whole second is the one before the last log's.
+sed '1s/{/{"time_error_ms":1,/' inventory > fractions
+code=0
+"$PROGRAM" fractions --branch "$branch" --target "$last" --whole-seconds > out || code=$?
+test "$code" = 1
+grep -q '"nearest_before": ".*T22:59:59Z"' out
+
 # No log that ends on the second day is surely after its noon, so the plan goes on to the next fork.
 "$PROGRAM" blurred --branch "$branch" --target 2001-01-02T12:00:00+01:00 > out
 grep -q "\"total_bytes\": $((1000 + 2 * 12 * (500 + 600)))," out
