@@ -41,9 +41,12 @@ fn find_windows(history: History, precision: Precision) -> List<Window> {
     window.first <= window.last and precision.allows(window.first) and precision.allows(window.last)
   }
 
+  // All that's in a window can be restored, and what's left out is only what the precision forbids.
   claim every at: Instant {
-    if precision.allows(at) {
-      is_recoverable(history, at) == any window in result { window.first <= at <= window.last }
+    if any window in result { window.first <= at <= window.last } {
+      is_recoverable(history, at)
+    } else {
+      not (precision.allows(at) and is_recoverable(history, at))
     }
   }
 

@@ -91,11 +91,44 @@ pub fn decide(
   }
 }
 
-// Someone who asks again for an instant that they were offered gets a plan.
-pub proof fn an_offer_is_kept(inventory: Inventory, branch: Str, target: Instant, offer: Instant) {
+// Someone who asks again for an instant that they were offered gets a plan, at either precision.
+pub proof fn an_offer_is_kept(
+  inventory: Inventory,
+  branch: Str,
+  target: Instant,
+  offer: Instant,
+  precision: Precision,
+  next_precision: Precision,
+) {
   require inventory.can_be_totaled()
-  claim if decide(inventory, branch, target) returns :unrecoverable(_, instants)
+  claim if decide(inventory, branch, target, precision) returns :unrecoverable(_, instants)
       and (instants.before == offer or instants.after == offer) {
-    decide(inventory, branch, offer) is :planned(_)
+    decide(inventory, branch, offer, next_precision) is :planned(_)
+  }
+}
+
+// A whole second has no fraction, and is never nearer to the target than the exact offer is.
+pub proof fn whole_seconds_move_away(inventory: Inventory, branch: Str, target: Instant) {
+  require inventory.can_be_totaled()
+  claim if decide(inventory, branch, target, :whole_seconds) returns :unrecoverable(_, whole) {
+    decide(inventory, branch, target, :nanoseconds) is :unrecoverable(_, exact)
+      and (if whole.before is some(second) {
+        i128(second) % 1_000_000_000 == 0 and exact.before is some(at) and second <= at < target
+      })
+      and (if whole.after is some(second) {
+        i128(second) % 1_000_000_000 == 0 and exact.after is some(at) and target < at <= second
+      })
+  }
+}
+
+// Rule 8. Whether a branch is refused doesn't depend on the precision either, by `decide`'s claims.
+pub proof fn only_offers_change(inventory: Inventory, branch: Str, target: Instant) {
+  require inventory.can_be_totaled()
+  claim if decide(inventory, branch, target, :nanoseconds) returns usual {
+    whole = decide(inventory, branch, target, :whole_seconds)
+    match usual {
+      :planned(_) => whole == usual
+      :unrecoverable(reason, _) => whole is :unrecoverable(obstacle, _) and obstacle == reason
+    }
   }
 }

@@ -2,7 +2,7 @@
 // stated of what really happened, so it can't share a mistake with the rules for records and goals.
 part proofs/truth
 
-import ./instant { Instant, Time }
+import ./instant { Instant, Precision, Time }
 import ./inventory { Backup, Branch, Inventory, Mark, has_fork_at }
 import ./lineage { has_root, inherits_instant, inherits_position, shares_instant }
 import ./restore { decide }
@@ -70,18 +70,19 @@ pub proof fn a_plan_is_truly_right(
   inventory: Inventory,
   branch: Str,
   target: Instant,
+  precision: Precision,
 ) {
   require inventory.can_be_totaled(), truth.bears_out(inventory)
 
   // The snapshot had finished by the target.
-  claim if decide(inventory, branch, target) returns :planned(plan) {
+  claim if decide(inventory, branch, target, precision) returns :planned(plan) {
     every at: Time {
       if is_within_error(at, plan.snapshot) { at <= target }
     }
   }
 
   // It holds no change from after the target, and the logs reach every change made by then.
-  claim if decide(inventory, branch, target) returns :planned(plan) {
+  claim if decide(inventory, branch, target, precision) returns :planned(plan) {
     plan.snapshot.end <= truth.position(branch, target) <= end_of(plan.steps, plan.snapshot.start)
   }
 
