@@ -27,6 +27,21 @@ for a side that has none. Its `reason` is the first of these that applies:
 It exits with 0 for a plan, 1 for an instant that can't be restored, 2 for bad input and 3 if the
 output was lost.
 
+## Whole seconds
+If your restore form takes no fraction, add `--whole-seconds`. The offered instants then move away
+from the target, to the nearest whole seconds that can be restored.
+
+    tmp/main example/fractions.json --branch main --target 2027-01-07T10:00:00Z --whole-seconds
+
+| | Without the option | With it |
+|-|-|-|
+| `nearest_before` | `2027-01-07T09:00:00.731942Z` | `2027-01-07T09:00:00Z` |
+| `nearest_after` | `2027-01-07T12:00:00.25Z` | `2027-01-07T12:00:01Z` |
+
+An offer still always gets a plan. So if the logs after `noon` stopped at 12:00:00.75, you wouldn't be
+offered 12:00:01, but the next whole second that can be restored, or null if there's none. Nothing else
+changes: the target and a snapshot's `finished_at` keep their fractions.
+
 ## The inventory
 It's a JSON object with three lists, in any order, as in [the example](example/inventory.json).
 
@@ -72,9 +87,9 @@ its latest is at or before the other's earliest. That exits with 2, and the mess
 may stop short of the target, or start from a snapshot that finished after it, with no warning.
 
 ## What's proved
-These hold for any inventory that the reader accepts, any branch and any target. They're the claims
-of `decide` in [src/restore.stet](src/restore.stet), which `main` calls, and
-[src/rules.stet](src/rules.stet) defines their terms.
+These hold for any inventory that the reader accepts, any branch and any target, with or without
+`--whole-seconds`. They're the claims about `decide` in [src/restore.stet](src/restore.stet), which
+`main` calls, and [src/rules.stet](src/rules.stet) defines their terms.
 
 A *record* is the earliest, the latest and the position that a fork, a log or a snapshot gives. A
 branch's history has all of its own records. It has an ancestor's if its latest is at or before the
@@ -93,6 +108,9 @@ the lowest position among the history's records whose earliest is at or after th
   many, none has a snapshot that's listed as finishing later.
 - Otherwise the reason is the first in the table above that applies. Asking for an instant that's
   offered gets a plan, and no nearer one on that side does. A side is null only if none on it does.
+  With `--whole-seconds`, only whole seconds are offered, or count as nearer or as being on a side.
+- `--whole-seconds` never moves an offer toward the target. It changes no plan and no reason, nor
+  whether there's a plan or the branch is refused.
 - A branch is refused as bad input exactly when it doesn't lead back to a branch with no fork, or
   two of its history's records contradict each other.
 - Deciding always ends, and never panics or overflows, though it could run out of memory.
@@ -110,8 +128,8 @@ Around that:
   digits. The planner is given no offset.
 - In an accepted inventory, no backup starts, or has its latest, before its own branch's fork, and
   the sizes add up to a 64-bit number.
-- A report is of the decision for the branch and the target on the command line. Once there is one,
-  all of it is printed, or the command exits with 3.
+- A report is of the decision for the branch, the target and any `--whole-seconds` on the command
+  line. Once there is one, all of it is printed, or the command exits with 3.
 - The inventory that's named on the command line is opened, and all that's read is parsed.
 - If a command line is accepted but gets no report, the command exits with 2, unless it crashes.
 
@@ -125,12 +143,13 @@ lists, and they leave it to the restore to stop at the first change after the ta
   other. That includes which error a backup gets, and that one whose latest isn't before its fork is
   accepted. Generated inventories are written out with random offsets and errors, and read back.
 - That the report's JSON says what was decided, and that 0 and 1 are the right way round. Generated
-  plans and refusals are read back from what's printed.
+  plans and refusals are read back from what's printed. That a whole second is printed with no
+  fraction is only tested too.
 - That the inventory's order doesn't matter, even between backups that tie.
 - That a contradiction's message names the right two entries, and the same two in any order.
 - That a plan restores the right data. Tests simulate databases with random restores, lost logs and
   times that are off, carry out the plan for every millisecond of every branch, and compare each answer
-  with a slow model.
+  with a slow model. The same databases are run 200 times slower to check `--whole-seconds`.
 
 The ranges of positions, sizes and instants are checked at run time, as each is read.
 
