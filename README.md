@@ -91,26 +91,25 @@ These hold for any inventory that the reader accepts, any branch and any target,
 `--whole-seconds`. They're the claims about `decide` in [src/restore.stet](src/restore.stet), which
 `main` calls, and [src/rules.stet](src/rules.stet) defines their terms.
 
-A *record* is the earliest, the latest and the position that a fork, a log or a snapshot gives. A
-branch's history has all of its own records. It has an ancestor's if its latest is at or before the
-earliest instant that a restore in between went back to, or its position is below all of those forks.
-It also has the fork of any other restore to an instant in that past, such as a child's. The *goal* is
-the lowest position among the history's records whose earliest is at or after the target.
+Each fork, log and snapshot is a *record* that a branch was at a position at some time. *Surely*
+means wherever that time lies between its earliest and its latest. A branch's *history* has its own
+records, and an ancestor's that come before every fork in between: surely no later in time, or lower
+in position. It also has the fork of any other restore to an instant in that past, such as a child's.
+The *goal* is the lowest position among the history's records that are surely at or after the target.
 
-- A plan's snapshot has its latest at or before the target. No backup of the snapshot's branch, and no
-  restore from that branch, shows that an abandoned change had surely been made by its earliest.
+- A plan's snapshot had surely finished by the target. No backup of the snapshot's branch, and no
+  restore directly from that branch, shows that it surely finished after an abandoned change.
 - A plan's snapshot and logs are in the inventory, belong to the chosen branch or an ancestor, and
   hold or replay nothing past any fork on the way to that branch.
 - A plan's logs join with no gap or overlap, from the snapshot's start to the goal. That's never
   short of the snapshot's end, or of any position that the history surely records by the target.
-- There's a plan exactly when such a snapshot has every change from its start to the goal in such
-  logs. Its total is right, and no other way to the goal reads fewer bytes. Of those that read as
-  many, none has a snapshot that's listed as finishing later.
-- Otherwise the reason is the first in the table above that applies. Asking for an instant that's
-  offered gets a plan, and no nearer one on that side does. A side is null only if none on it does.
-  With `--whole-seconds`, only whole seconds are offered, or count as nearer or as being on a side.
-- `--whole-seconds` never moves an offer toward the target. It changes no plan and no reason, nor
-  whether there's a plan or the branch is refused.
+- There's a plan whenever one can keep the three rules above, unless the branch is refused.
+- A plan's total is right, and no other plan that keeps those rules reads fewer bytes. In a tie, the
+  snapshot that's listed as finishing last wins.
+- If there's no plan, the reason is the first in the table of reasons that applies. Each side offers
+  the nearest instant that gets a plan, or null if there's none.
+- With `--whole-seconds`, each side offers the nearest whole second that gets a plan, or null if
+  there's none. So an offer never moves toward the target. The option changes nothing else that's decided.
 - A branch is refused as bad input exactly when it doesn't lead back to a branch with no fork, or
   two of its history's records contradict each other.
 - Deciding always ends, and never panics or overflows, though it could run out of memory.
@@ -124,27 +123,29 @@ true. Then, wherever in their ranges the true times lie ([src/truth.stet](src/tr
 
 Around that:
 
-- An accepted time is the instant that Go returned for its text, and has at most nine fractional
-  digits. The planner is given no offset.
-- In an accepted inventory, no backup starts, or has its latest, before its own branch's fork, and
-  the sizes add up to a 64-bit number.
-- A report is of the decision for the branch, the target and any `--whole-seconds` on the command
-  line. Once there is one, all of it is printed, or the command exits with 3.
-- The inventory that's named on the command line is opened, and all that's read is parsed.
+- An accepted target is the instant that Go returned for its text, and has at most nine fractional
+  digits. For the inventory's times, that's only tested. The planner is given no offset.
+- In an accepted inventory, no backup starts below its own branch's fork, or surely finished before
+  it. The sizes add up to a 64-bit number.
+- A report is made from the decision for the requested branch and target, with `--whole-seconds` if
+  that was requested. All of it is printed, or the command exits with 3.
+- The requested inventory is the one that's opened, and all that's read is parsed.
 - If a command line is accepted but gets no report, the command exits with 2, unless it crashes.
 
 The proofs take the inventory at its word. They can't tell whether a backup really holds what it
 lists, and they leave it to the restore to stop at the first change after the target.
 
 ## What's only tested
+- That the command line is read as it was written, and that a good request isn't refused before
+  it's decided.
 - That Go reads a time rightly, and so that the offset makes no difference, and that other bad
   times are refused. The tests call the real Go library, with every offset.
 - That an inventory's JSON is read as it was written, and that a bad one is refused and no
   other. That includes which error a backup gets, and that one whose latest isn't before its fork is
   accepted. Generated inventories are written out with random offsets and errors, and read back.
-- That the report's JSON says what was decided, and that 0 and 1 are the right way round. Generated
-  plans and refusals are read back from what's printed. That a whole second is printed with no
-  fraction is only tested too.
+- That the report's JSON says what was decided, and prints a whole second with no fraction. Generated
+  plans and refusals are read back from what's printed.
+- That a plan exits with 0, and an instant that can't be restored exits with 1.
 - That the inventory's order doesn't matter, even between backups that tie.
 - That a contradiction's message names the right two entries, and the same two in any order.
 - That a plan restores the right data. Tests simulate databases with random restores, lost logs and
