@@ -33,3 +33,56 @@ These follow NOTES.md and README.md, but could hurt a user. Times are on one day
    option both sides are null, as they are when nothing at all can be restored.
 4. **Should a snapshot with a time error be of use on its own?** With `time_error_ms` of 1, that same
    snapshot can be restored to no instant, and both sides are null even without the option.
+
+## 2027-01-08, at 6e609a8
+**One bug, of speed. No wrong answer found.** This review looked where the last one didn't, all
+through the built program:
+
+- The command line: every order of arguments, missing and joined values, and odd file names.
+- How it's started: by a link or the PATH, from odd folders, with `main.foreign` missing or cut short,
+  with other zones and settings, closed or nonblocking streams, and tight limits.
+- Signals while it reads and prints, a 15-second pause, and its Go process killed. The inventory was
+  also replaced, cut short and removed while in use. No run exited with 0 or 1 without a whole report.
+- 1,500 plans whose ids have quotes, braces, control characters or emoji, and 3,000 instants from the
+  years 1 to 9999. Each was printed as it should be. A time of 100 MB is refused in under 2 seconds.
+- One core, a busy machine, and many runs at once.
+
+### Bug: many runs at once take minutes, far longer than the same runs in turn
+**Input.** One branch, `main`, with a snapshot at position 0 that finished at `2026-01-01T00:00:00Z`.
+Log `i` goes from `i` to `i + 1`, and finishes `i + 1` minutes after that. Many requests start together,
+as they might after an outage. With 50,000 logs the target is `2026-02-01T00:00:00Z`, and with 500,000:
+
+    for i in $(seq 32); do
+      tmp/main inventory.json --branch main --target 2026-12-01T00:00:00Z > plan.$i &
+    done; wait
+
+**The right answer** is the same plans in no more time than the runs take in turn, and on four cores in
+much less, since they share nothing but a file that they read.
+
+**What it did.** Every plan was right, but on four cores with memory to spare they took:
+
+| Logs | Runs | One alone | In turn | At once, in two tries |
+|-|-|-|-|-|
+| 500,000 | 32 | 1.8 s | 55 s | 172 s and 143 s |
+| 50,000 | 64 | 0.2 s | 12 s | 57 s and 53 s |
+| 50,000 | 100 | 0.2 s | 15 s | 84 s and 89 s |
+
+The first row used six to seven minutes of processor time at once, and under one in turn. In its second
+try, no run finished in the first two minutes. Four at a time, it took 32 seconds. A hundred runs at
+once on example/inventory.json take 0.2 seconds.
+
+### For the owner to decide
+These follow NOTES.md and README.md, but could hurt a user. In each, `main` has a snapshot at position 0,
+finished at 02:00, and log `a` from 0 to 100, finished at 09:00. Times are on 2027-01-07, in UTC.
+
+1. **Should another branch's fork be able to shorten a plan?** `main` also has log `b`, from 100 to 200,
+   finished at 13:00, so the plan for 11:00 has both logs. Now add a restore that asked for 12:00 but ran
+   out of logs at 100, and is listed with that time and position. The plan for `main` at 11:00 then has
+   only `a`, and loses two hours of changes with no warning. The fork is listed wrongly, since `main`
+   was past 100 at 12:00, but no record contradicts it, and a fork can have no `time_error_ms`.
+2. **Should a time in the future be refused?** If `b` is stamped 2072 in place of 2027, a target of
+   `2030-01-01T00:00:00Z` gets a plan from `a` and `b`. So does every instant after `b` really finished,
+   though later changes aren't in them. `time_error_ms` can cover a day at most.
+3. **Should a bad entry outside the history stop a restore?** `main` at 08:00 exits with 2 if a child's
+   log has a time with no offset, or if an unrelated branch names a parent that has expired from the
+   catalog. The message names the entry, but no branch can be restored until it's mended.
