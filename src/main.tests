@@ -335,3 +335,65 @@ test "--whole-seconds takes no value, and doesn't excuse bad input" with scenari
     expect result.exit_code == 2 and result.stdout == ""
   })
 }
+
+fn restored(id: Str, parent: Str, position: Int, at: Str) -> Text {
+  """
+    \{"id": "{id}",
+    "fork": \{"parent": "{parent}", "position": {position}, "restored_to": "2027-01-07T{at}"}}
+    """
+}
+
+// Lists "main" and these other branches.
+fn family_listing(branches: [Text], snapshots: [Text], logs: [Text]) -> Text {
+  listing(none, snapshots, logs)
+    .replace(`"branches": [`, `"branches": [` + branches.join(",") + ",")
+}
+
+const late_snapshot = backup("main/late", 100, 100, "11:00:00", 4000)
+const first_log = backup("main/a", 0, 100, "09:00:00", 10)
+
+// "retry" left "main" at 09:00 and 100, and "side" left it at 12:00 and 300.
+fn ask_retry(restores: [Text], snapshots: [Text], logs: [Text]) -> Text {
+  retry = restored("retry", "main", 100, "09:00:00Z")
+  side = restored("side", "main", 300, "12:00:00Z")
+  own_log = backup("retry/r", 100, 150, "14:00:00", 15)
+  input = family_listing([retry, side] + restores, snapshots, logs + [own_log])
+  summary(run_command("- --branch retry --target 2027-01-07T13:00:00Z", input: input))
+}
+
+test "a restore through a sibling rules out a snapshot, as a direct one does" with scenarios {
+  again = restored("again", each("main", "side"), 200, "10:00:00Z")
+  with_tool(() => {
+    expect ask_retry([again], [late_snapshot], [])
+      == "1 unrecoverable retry 13:00:00Z no_snapshot null null"
+  })
+}
+
+test "a restore counts through several forks, and another snapshot may serve" with scenarios {
+  middle = restored("middle", "side", 250, "11:30:00Z")
+  again = restored("again", "middle", 200, "12:00:00+01:00")
+  with_tool(() => {
+    expect ask_retry([middle, again], [nightly, late_snapshot], [first_log])
+      == "0 planned retry 13:00:00Z 5025, nightly main 0 02:00:00Z 5000, a main 0 100 10, "
+        + "r retry 100 150 15"
+  })
+}
+
+const late_plan = "0 planned retry 13:00:00Z 4015, late main 100 11:00:00Z 4000, r retry 100 150 15"
+
+test "a snapshot is used if it may have come before a distant restore's instant" with scenarios {
+  middle = restored("middle", "side", 250, "11:30:00Z")
+  again = restored("again", "middle", 200, "12:00:00+01:00")
+  blurred = backup("main/late", 100, 100, "11:00:00", 4000, error_ms: 1)
+  with_tool(() => {
+    expect ask_retry([middle, again], [nightly, blurred], [first_log]) == late_plan
+  })
+}
+
+test "a restore doesn't count past a fork that's earlier than it" with scenarios {
+  middle = restored("middle", "side", 100, "09:30:00Z")
+  again = restored("again", "middle", 200, "10:00:00Z")
+  with_tool(() => {
+    expect ask_retry([middle, again], [nightly, late_snapshot], [first_log]) == late_plan
+  })
+}
