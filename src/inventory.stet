@@ -1,6 +1,7 @@
 // The backup inventory, and how it's read from JSON.
 import json { Json }
 import ./instant { Instant, Time, TimeError }
+import ./lineage { was_restored_from }
 
 // A place in the change log, between two changes.
 pub type Position = Int where it >= 0
@@ -50,9 +51,7 @@ pub spec fn Inventory.records(self, branch: Str, mark: Mark) -> Bool {
 pub spec fn Inventory.saw(self, branch: Str, mark: Mark) -> Bool {
   has_backup_at(@snapshots, branch, mark)
     or has_backup_at(@logs, branch, mark)
-    or any _, child in @branches {
-      child.fork is some(fork) and fork.parent == branch and fork.mark == mark
-    }
+    or was_restored_from(@branches, branch, mark)
 }
 
 pub spec fn has_fork_at(branches: Map<Text, Branch>, id: Str, mark: Mark) -> Bool {

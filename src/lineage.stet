@@ -73,6 +73,16 @@ pub spec fn shares_instant(
     and shares_instant(branches, chosen, fork.parent, at, generations - 1)
 }
 
+// Whether a restore went back to the mark in this branch's past, from the branch itself or from a
+// descendant that had inherited that instant.
+pub spec fn was_restored_from(branches: Map<Text, Branch>, id: Str, mark: Mark) -> Bool {
+  any _, branch in branches {
+    branch.fork is some(fork)
+      and fork.mark == mark
+      and inherits_instant(branches, fork.parent, id, mark.at, branches.size)
+  }
+}
+
 // Whether each entry after the first is the parent of the one before, cut at the earliest fork yet.
 spec fn is_ancestry(entries: [MapEntry<Text, Cutoff>], branches: Map<Text, Branch>) -> Bool {
   every i in 1..entries.size {
