@@ -8,7 +8,9 @@
 
 ## Rules that must always hold
 1. My restore never starts from a snapshot that finished after the instant I asked for.
-2. My restore never has a change from an abandoned branch, whether by a log or by a snapshot.
+2. My restore never has a change from an abandoned branch, whether by a log or by a snapshot. If a restore
+   shows that an ancestor had surely made such a change by the time its snapshot finished, my plan never
+   uses that snapshot, whichever branch the restore went through.
 3. No change is lost or applied twice: the logs join with no gaps from the snapshot to my instant.
 4. I get exactly the same plan whichever offset an instant is written with, and a time that could
    be misread is refused.
@@ -37,7 +39,10 @@ Those may be outside the years 0 to 9999. A fork's are both its `restored_to`.
   a restore in between went back to, or its `end` is below the lowest position of those forks.
 - An ancestor's snapshot whose `end` isn't past the fork can be used, even if it finished after the fork.
   It's passed over only if a backup of that ancestor, or a restore from it, shows an abandoned change and
-  has its latest at or before the snapshot's earliest.
+  has its latest at or before the snapshot's earliest. The request isn't refused for that, and another
+  snapshot may serve.
+- For that rule, a restore whose `restored_to` is at or before its parent's is also a restore from its
+  grandparent, and so on upward, for as long as it's at or before that of every fork passed.
 - A plan never uses a snapshot on a child or a sibling of the chosen branch, even one that had made no change.
 - Two records contradict each other only if one has the higher position, and its latest is at or before
   the other's earliest. If both are in the chosen branch's history, the command exits with 2. So a fork

@@ -98,7 +98,8 @@ in position. It also has the fork of any other restore to an instant in that pas
 The *goal* is the lowest position among the history's records that are surely at or after the target.
 
 - A plan's snapshot had surely finished by the target. No backup of the snapshot's branch, and no
-  restore directly from that branch, shows that it surely finished after an abandoned change.
+  restore from that branch, shows that it surely finished after an abandoned change. A restore from
+  a descendant counts too, if its `restored_to` is at or before that of every fork in between.
 - A plan's snapshot and logs are in the inventory, belong to the chosen branch or an ancestor, and
   hold or replay nothing past any fork on the way to that branch.
 - A plan's logs join with no gap or overlap, from the snapshot's start to the goal. That's never

@@ -55,11 +55,11 @@ fn name_fork(branches: Map<Text, Branch>, mark: Mark, cutoffs: Cutoffs) -> Text?
     invariant (names.size > 0) == any done, _ in branches {
       not _rest.has(done)
         and has_fork_at(branches, done, mark)
-        and (is_kept(mark, done, cutoffs) or relatives.is_shared(pasts, done, mark.at))
+        and (is_kept(mark, done, cutoffs) or relatives.is_shared(pasts, cutoffs, done, mark.at))
     }
 
     if branch.fork?.mark == mark
-        and (is_kept(mark, id, cutoffs) or relatives.is_shared(pasts, id, mark.at)) {
+        and (is_kept(mark, id, cutoffs) or relatives.is_shared(pasts, cutoffs, id, mark.at)) {
       names.push("the fork of branch {json.quote(id)}")
     }
   }

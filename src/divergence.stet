@@ -1,7 +1,10 @@
 // Finds by when each ancestor was surely past its cutoff, with a change that was then abandoned.
+part proofs/divergence
+
 import ./instant { Time }
-import ./inventory { Backup, Branch, Inventory, Mark }
-import ./lineage { Cutoffs }
+import ./inventory { Backup, Branch, Inventory, Mark, has_backup_at }
+import ./lineage { Cutoffs, inherits_instant, is_lineage, was_restored_from }
+import ./relatives { SharedPasts, are_shared_pasts, is_shared_fork }
 
 // An ancestor has no entry if it was never seen past its cutoff.
 pub type Divergences = Map<Text, Time>
@@ -22,78 +25,101 @@ pub spec fn was_past_cutoff(inventory: Inventory, cutoffs: Cutoffs, branch: Str,
 
 data Sighting { branch: Text, mark: Mark }
 
+// The history has to be checked for contradictions first.
 pub fn find(inventory: Inventory, cutoffs: Cutoffs) -> Divergences {
+  proved require is_lineage(cutoffs, inventory.branches), forks_agree(inventory.branches, cutoffs)
   claim every branch: Text {
     every at: Time {
       has_diverged(result, branch, at) == was_past_cutoff(inventory, cutoffs, branch, at)
     }
   }
 
-  earliest_past_cutoff(list_sightings(inventory), cutoffs)
+  var divergences = shown_by_restores(inventory.branches, cutoffs)
+  add_sightings(edit divergences, backup_sightings(inventory.logs), cutoffs)
+  add_sightings(edit divergences, backup_sightings(inventory.snapshots), cutoffs)
+  divergences
+}
+
+// Following each restore up through its forks would take quadratic time. So it's counted for the
+// nearest of the chosen branch's ancestors, and only the earliest is carried on to that one's
+// parent.
+fn shown_by_restores(branches: Map<Text, Branch>, cutoffs: Cutoffs) -> Divergences {
+  proved require is_lineage(cutoffs, branches), forks_agree(branches, cutoffs)
+  claim every id: Text {
+    every at: Time {
+      has_diverged(result, id, at) == was_restored_past_cutoff(branches, cutoffs, id, at)
+    }
+  }
+
+  pasts = relatives.find_shared_pasts(branches, cutoffs)
+  sightings = fork_sightings(branches, pasts)
+  var divergences = Map<Text, Time>()
+  add_sightings(edit divergences, sightings, cutoffs)
+
+  proof restores_carry_up(sightings, pasts, branches, cutoffs, 0)
+  for generation in 1..cutoffs.size {
+    invariant is_carried_below(generation, divergences, sightings, branches, cutoffs)
+
+    proof restores_carry_up(sightings, pasts, branches, cutoffs, generation)
+    child = cutoffs.key_at(generation - 1)
+    if divergences.get(child) is some(first) and is_by_fork(first, branches, child) {
+      keep_earliest(edit divergences, cutoffs.key_at(generation), first)
+    }
+  }
+
+  divergences
+}
+
+fn is_by_fork(at: Time, branches: Map<Text, Branch>, id: Str) -> Bool {
+  branches.get(id)?.fork is some(fork) and at <= fork.mark.at
 }
 
 spec fn has_sighting(sightings: [Sighting], branch: Str, mark: Mark) -> Bool {
   any sighting in sightings { sighting.branch == branch and sighting.mark == mark }
 }
 
-fn list_sightings(inventory: Inventory) -> List<Sighting> {
-  claim every sighting in result { inventory.saw(sighting.branch, sighting.mark) }
+fn backup_sightings(backups: [Backup]) -> List<Sighting> {
   claim every branch: Text {
     every mark: Mark {
-      if inventory.saw(branch, mark) { has_sighting(result, branch, mark) }
+      has_sighting(result, branch, mark) == has_backup_at(backups, branch, mark)
     }
   }
-
-  var sightings = backup_sightings(inventory.logs)
-  sightings.append(backup_sightings(inventory.snapshots))
-  sightings.append(fork_sightings(inventory.branches))
-  sightings
-}
-
-fn backup_sightings(backups: [Backup]) -> List<Sighting> {
-  claim every backup in backups { has_sighting(result, backup.branch, backup.mark()) }
 
   backups.map(backup => Sighting { branch: backup.branch, mark: backup.mark() })
 }
 
-fn fork_sightings(branches: Map<Text, Branch>) -> List<Sighting> {
-  claim every _, branch in branches {
-    if branch.fork is some(fork) { has_sighting(result, fork.parent, fork.mark) }
-  }
+fn fork_sightings(branches: Map<Text, Branch>, pasts: SharedPasts) -> List<Sighting> {
+  claim are_fork_sightings(result, pasts, branches)
 
   var sightings = List<Sighting>()
   for _, branch in branches {
-    if branch.fork is some(fork) {
-      sightings.push(Sighting { branch: fork.parent, mark: fork.mark })
+    if branch.fork is some(fork)
+        and pasts.get(fork.parent) is some(past)
+        and fork.mark.at <= past.until {
+      sightings.push(Sighting { branch: past.ancestor, mark: fork.mark })
     }
   }
 
   sightings
 }
 
-fn earliest_past_cutoff(sightings: [Sighting], cutoffs: Cutoffs) -> Divergences {
-  claim every branch, first in result {
-    any sighting in sightings {
-      sighting.branch == branch
-        and sighting.mark.latest() == first
-        and is_past_cutoff(sighting.mark, branch, cutoffs)
+fn add_sightings(edit divergences: Divergences, sightings: [Sighting], cutoffs: Cutoffs) {
+  claim every branch: Text {
+    every at: Time {
+      has_diverged(divergences, branch, at)
+        == (has_diverged(old divergences, branch, at)
+          or was_sighted_past_cutoff(sightings, cutoffs, branch, at))
     }
   }
 
-  claim every sighting in sightings {
-    if is_past_cutoff(sighting.mark, sighting.branch, cutoffs) {
-      has_diverged(result, sighting.branch, sighting.mark.latest())
-    }
-  }
-
-  var divergences = Map<Text, Time>()
   for sighting in sightings {
     Sighting { branch, mark } = sighting
-    if is_past_cutoff(mark, branch, cutoffs)
-        and not has_diverged(divergences, branch, mark.latest()) {
-      divergences[branch] = mark.latest()
+    if is_past_cutoff(mark, branch, cutoffs) {
+      keep_earliest(edit divergences, branch, mark.latest())
     }
   }
+}
 
-  divergences
+fn keep_earliest(edit divergences: Divergences, branch: Str, at: Time) {
+  if not has_diverged(divergences, branch, at) { divergences[branch] = at }
 }

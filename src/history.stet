@@ -3,7 +3,7 @@ part proofs/history
 
 import json { Json }
 import ./contradiction { Contradiction }
-import ./divergence { has_diverged, was_past_cutoff }
+import ./divergence { forks_agree, has_diverged, was_past_cutoff }
 import ./frontier { find_frontier, is_frontier_of, last_time_within, lowest_from }
 import ./instant { Instant, Time }
 import ./inventory {
@@ -146,13 +146,15 @@ pub fn History.of(inventory: Inventory, cutoffs: Cutoffs) -> History {
     result.spans.sum(span => span.bytes) <= inventory.logs.sum(log => log.bytes)
   }
 
-  snapshots = kept_snapshots(inventory, cutoffs)
   spans = kept_spans(inventory, cutoffs)
   marks = kept_marks(inventory, cutoffs)
   front = find_frontier(marks)
   if find_contradiction(marks, front) is some(found) {
     fail Invalid { message: found.message(inventory, cutoffs) }
   }
+
+  proof kept_forks_agree(marks, inventory, cutoffs)
+  snapshots = kept_snapshots(inventory, cutoffs)
 
   proof nothing_abandoned_is_marked(marks, inventory, cutoffs)
   prove every snapshot in snapshots { has_reached(marks, snapshot.end, snapshot.latest()) } by {
@@ -163,6 +165,7 @@ pub fn History.of(inventory: Inventory, cutoffs: Cutoffs) -> History {
 }
 
 fn kept_snapshots(inventory: Inventory, cutoffs: Cutoffs) -> List<Backup> {
+  proved require is_lineage(cutoffs, inventory.branches), forks_agree(inventory.branches, cutoffs)
   claim are_kept_snapshots(result, inventory, cutoffs) and are_by_finish(result)
 
   // One that surely finished after an abandoned change may hold it, whatever its listed end.

@@ -6,8 +6,10 @@ import ./instant { Time }
 import ./inventory { Branch, Mark, has_fork_at }
 import ./lineage { Cutoffs, is_lineage, shares_instant }
 
-// For each of the chosen branch's relatives, the instant until which they had the same past.
-pub type SharedPasts = Map<Text, Time>
+// A relative's nearest ancestor that has a cutoff, which may be itself, and the instant until which
+// the two had the same past.
+pub data SharedPast { ancestor: Text, until: Time }
+pub type SharedPasts = Map<Text, SharedPast>
 
 data Child { id: Text, restored_to: Time }
 
@@ -25,39 +27,50 @@ pub fn shared_forks(branches: Map<Text, Branch>, cutoffs: Cutoffs) -> List<Mark>
 
   pasts = find_shared_pasts(branches, cutoffs)
   proof pasts_are_exact(pasts, branches, cutoffs)
-  forks_within(pasts, branches)
+  forks_within(pasts, branches, cutoffs)
 }
 
-fn forks_within(pasts: SharedPasts, branches: Map<Text, Branch>) -> List<Mark> {
+fn forks_within(pasts: SharedPasts, branches: Map<Text, Branch>, cutoffs: Cutoffs) -> List<Mark> {
   claim every mark in result {
     any id, _ in branches {
-      has_fork_at(branches, id, mark) and is_shared(pasts, id, mark.at)
+      has_fork_at(branches, id, mark) and is_shared(pasts, cutoffs, id, mark.at)
     }
   }
 
   claim every id, branch in branches {
-    if branch.fork is some(fork) and is_shared(pasts, id, fork.mark.at) { result.has(fork.mark) }
+    if branch.fork is some(fork) and is_shared(pasts, cutoffs, id, fork.mark.at) {
+      result.has(fork.mark)
+    }
   }
 
   var marks = List<Mark>()
   for id, branch in branches {
-    if branch.fork is some(fork) and is_shared(pasts, id, fork.mark.at) { marks.push(fork.mark) }
+    if branch.fork is some(fork) and is_shared(pasts, cutoffs, id, fork.mark.at) {
+      marks.push(fork.mark)
+    }
   }
 
   marks
 }
 
-pub fn is_shared(pasts: SharedPasts, id: Str, at: Time) -> Bool {
-  pasts.get(id) is some(until) and at <= until
+// Whether the branch had the same past as the chosen one until this instant.
+pub fn is_shared(pasts: SharedPasts, cutoffs: Cutoffs, id: Str, at: Time) -> Bool {
+  pasts.get(id) is some(past)
+    and cutoffs.get(past.ancestor) is some(cutoff)
+    and at <= min(past.until, cutoff.at)
 }
 
 // Spreads down from the chosen branch and its ancestors, so that each relative is visited once.
 pub fn find_shared_pasts(branches: Map<Text, Branch>, cutoffs: Cutoffs) -> SharedPasts {
   proved require is_lineage(cutoffs, branches)
-  claim grew_from(result, cutoffs, branches) and has_children(result, result.size, branches)
+  claim are_shared_pasts(result, branches, cutoffs)
 
   children = children_by_parent(branches)
-  var pasts = Map.of(cutoffs.entry_list(), cutoff => (cutoff.key, cutoff.value.at)), visited = 0
+  var pasts = Map.of(cutoffs.entry_list(), cutoff => {
+    (cutoff.key, SharedPast { ancestor: cutoff.key, until: instant.forever })
+  })
+
+  var visited = 0
   while visited < pasts.size {
     decreases branches.size - visited
     invariant grew_from(pasts, cutoffs, branches) and has_children(pasts, visited, branches)
@@ -73,20 +86,22 @@ pub fn find_shared_pasts(branches: Map<Text, Branch>, cutoffs: Cutoffs) -> Share
   pasts
 }
 
-fn add_children(edit pasts: SharedPasts, children: [Child], until: Time) {
+fn SharedPast.cut_at(self, at: Time) -> SharedPast { SharedPast { ..self, until: min(@until, at) } }
+
+fn add_children(edit pasts: SharedPasts, children: [Child], past: SharedPast) {
   claim pasts.size >= (old pasts).size
   claim every i in 0..(old pasts).size { pasts.entry_list()[i] == (old pasts).entry_list()[i] }
   claim every i in (old pasts).size..pasts.size {
     entry = pasts.entry_list()[i]
     any child in children {
-      entry.key == child.id and entry.value == min(until, child.restored_to)
+      entry.key == child.id and entry.value == past.cut_at(child.restored_to)
     }
   }
 
   claim every child in children { pasts.has(child.id) }
 
   for child in children {
-    if not pasts.has(child.id) { pasts[child.id] = min(until, child.restored_to) }
+    if not pasts.has(child.id) { pasts[child.id] = past.cut_at(child.restored_to) }
   }
 }
 

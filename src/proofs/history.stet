@@ -18,6 +18,19 @@ proof fn cutoffs_are_marked(marks: [Mark], inventory: Inventory, cutoffs: Cutoff
   }
 }
 
+proof fn kept_forks_agree(marks: [Mark], inventory: Inventory, cutoffs: Cutoffs) {
+  require is_lineage(cutoffs, inventory.branches)
+  require all_agree(marks), are_gathered(marks, inventory, cutoffs)
+  claim forks_agree(inventory.branches, cutoffs)
+
+  cutoffs_are_marked(marks, inventory, cutoffs)
+  prove every id, cutoff in cutoffs {
+    if inventory.branches.get(id)?.fork is some(fork) and fork.mark.position < cutoff.position {
+      inventory.records(id, fork.mark) and marks.has(fork.mark)
+    }
+  }
+}
+
 proof fn nothing_abandoned_is_marked(marks: [Mark], inventory: Inventory, cutoffs: Cutoffs) {
   require is_lineage(cutoffs, inventory.branches)
   require all_agree(marks), are_gathered(marks, inventory, cutoffs)

@@ -11,7 +11,8 @@ spec fn is_child_of(parent: Str, child: Child, branches: Map<Text, Branch>) -> B
 spec fn starts_with(pasts: SharedPasts, cutoffs: Cutoffs) -> Bool {
   pasts.size >= cutoffs.size and every i in 0..cutoffs.size {
     pasts.entry_list()[i].key == cutoffs.entry_list()[i].key
-      and pasts.entry_list()[i].value == cutoffs.entry_list()[i].value.at
+      and pasts.entry_list()[i].value
+        == SharedPast { ancestor: cutoffs.entry_list()[i].key, until: instant.forever }
   }
 }
 
@@ -20,7 +21,7 @@ spec fn grew_from(pasts: SharedPasts, cutoffs: Cutoffs, branches: Map<Text, Bran
   entries = pasts.entry_list()
   starts_with(pasts, cutoffs) and every i in cutoffs.size..entries.size {
     branches.get(entries[i].key) is some(branch) and branch.fork is some(fork) and any j in 0..i {
-      entries[j].key == fork.parent and entries[i].value == min(entries[j].value, fork.mark.at)
+      entries[j].key == fork.parent and entries[i].value == entries[j].value.cut_at(fork.mark.at)
     }
   }
 }
@@ -34,7 +35,15 @@ spec fn has_children(pasts: SharedPasts, visited: Int, branches: Map<Text, Branc
   }
 }
 
-proof fn all_are_branches(pasts: SharedPasts, branches: Map<Text, Branch>, cutoffs: Cutoffs) {
+pub spec fn are_shared_pasts(
+  pasts: SharedPasts,
+  branches: Map<Text, Branch>,
+  cutoffs: Cutoffs,
+) -> Bool {
+  grew_from(pasts, cutoffs, branches) and has_children(pasts, pasts.size, branches)
+}
+
+pub proof fn all_are_branches(pasts: SharedPasts, branches: Map<Text, Branch>, cutoffs: Cutoffs) {
   require is_lineage(cutoffs, branches), grew_from(pasts, cutoffs, branches)
   claim pasts.size <= branches.size
 
@@ -42,11 +51,10 @@ proof fn all_are_branches(pasts: SharedPasts, branches: Map<Text, Branch>, cutof
 }
 
 pub proof fn pasts_are_exact(pasts: SharedPasts, branches: Map<Text, Branch>, cutoffs: Cutoffs) {
-  require is_lineage(cutoffs, branches)
-  require grew_from(pasts, cutoffs, branches), has_children(pasts, pasts.size, branches)
+  require is_lineage(cutoffs, branches), are_shared_pasts(pasts, branches, cutoffs)
   claim every id: Text {
     every at: Time {
-      is_shared(pasts, id, at)
+      is_shared(pasts, cutoffs, id, at)
         == shares_instant(branches, cutoffs.entry_list()[0].key, id, at, branches.size)
     }
   } by {
@@ -72,7 +80,9 @@ proof fn entry_is_shared(
 
   spec chosen = cutoffs.entry_list()[0].key
   spec entry = pasts.entry_list()[index]
-  claim if at <= entry.value { shares_instant(branches, chosen, entry.key, at, generations) }
+  claim if is_shared(pasts, cutoffs, entry.key, at) {
+    shares_instant(branches, chosen, entry.key, at, generations)
+  }
 
   if index < cutoffs.size {
     lineage.cutoffs_are_exact(cutoffs, branches, chosen, entry.key, 0, at)
@@ -82,7 +92,7 @@ proof fn entry_is_shared(
   }
 }
 
-proof fn none_is_missed(
+pub proof fn none_is_missed(
   pasts: SharedPasts,
   branches: Map<Text, Branch>,
   cutoffs: Cutoffs,
@@ -90,11 +100,12 @@ proof fn none_is_missed(
   at: Time,
   generations: Int,
 ) {
-  require is_lineage(cutoffs, branches)
-  require grew_from(pasts, cutoffs, branches), has_children(pasts, pasts.size, branches)
+  require is_lineage(cutoffs, branches), are_shared_pasts(pasts, branches, cutoffs)
 
   spec chosen = cutoffs.entry_list()[0].key
-  claim if shares_instant(branches, chosen, id, at, generations) { is_shared(pasts, id, at) }
+  claim if shares_instant(branches, chosen, id, at, generations) {
+    is_shared(pasts, cutoffs, id, at)
+  }
 
   lineage.cutoffs_are_exact(cutoffs, branches, chosen, id, 0, at)
   if generations > 0 and branches.get(id)?.fork is some(fork) {

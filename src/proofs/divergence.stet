@@ -1,0 +1,324 @@
+// Why carrying only the earliest restore up each fork finds all that the restores show.
+part of divergence
+
+// Whether each fork that lowers the cutoff is in the chosen branch's past, and no restore into that
+// past contradicts it. A restore that goes up a fork is then past both of its cutoffs, or neither.
+pub spec fn forks_agree(branches: Map<Text, Branch>, cutoffs: Cutoffs) -> Bool {
+  every id, cutoff in cutoffs {
+    if branches.get(id)?.fork is some(fork) and fork.mark.position < cutoff.position {
+      fork.mark.at <= cutoff.at and every mark: Mark {
+        if is_shared_fork(mark, branches, cutoffs) and mark.at <= fork.mark.at {
+          mark.position <= fork.mark.position
+        }
+      }
+    }
+  }
+}
+
+spec fn was_restored_past_cutoff(
+  branches: Map<Text, Branch>,
+  cutoffs: Cutoffs,
+  id: Str,
+  at: Time,
+) -> Bool {
+  any mark: Mark {
+    was_restored_from(branches, id, mark)
+      and mark.latest() <= at
+      and is_past_cutoff(mark, id, cutoffs)
+  }
+}
+
+spec fn was_sighted_past_cutoff(
+  sightings: [Sighting],
+  cutoffs: Cutoffs,
+  id: Str,
+  at: Time,
+) -> Bool {
+  any mark: Mark {
+    has_sighting(sightings, id, mark) and mark.latest() <= at and is_past_cutoff(mark, id, cutoffs)
+  }
+}
+
+// Whether this is the branch's nearest ancestor in the lineage, and it inherited the instant.
+spec fn joins_at(pasts: SharedPasts, id: Str, ancestor: Str, at: Time) -> Bool {
+  pasts.get(id) is some(past) and past.ancestor == ancestor and at <= past.until
+}
+
+spec fn are_fork_sightings(
+  sightings: [Sighting],
+  pasts: SharedPasts,
+  branches: Map<Text, Branch>,
+) -> Bool {
+  (every sighting in sightings {
+    any _, branch in branches {
+      branch.fork is some(fork)
+        and fork.mark == sighting.mark
+        and joins_at(pasts, fork.parent, sighting.branch, fork.mark.at)
+    }
+  })
+    and every _, branch in branches {
+      if branch.fork is some(fork)
+          and pasts.get(fork.parent) is some(past)
+          and fork.mark.at <= past.until {
+        has_sighting(sightings, past.ancestor, fork.mark)
+      }
+    }
+}
+
+// Whether the ancestors below this generation have all their restores, and the rest only their
+// sightings.
+spec fn is_carried_below(
+  generation: Int,
+  divergences: Divergences,
+  sightings: [Sighting],
+  branches: Map<Text, Branch>,
+  cutoffs: Cutoffs,
+) -> Bool {
+  every id: Text {
+    every at: Time {
+      has_diverged(divergences, id, at)
+        == if cutoffs.position(id) is some(index) and index < generation {
+          was_restored_past_cutoff(branches, cutoffs, id, at)
+        } else {
+          was_sighted_past_cutoff(sightings, cutoffs, id, at)
+        }
+    }
+  }
+}
+
+// Whether the instant goes up from the branch to the lineage, and on up to this generation.
+spec fn reaches(
+  pasts: SharedPasts,
+  branches: Map<Text, Branch>,
+  cutoffs: Cutoffs,
+  id: Str,
+  generation: Int,
+  at: Time,
+) -> Bool {
+  pasts.get(id) is some(past)
+    and at <= past.until
+    and cutoffs.position(past.ancestor) is some(nearest)
+    and nearest <= generation < cutoffs.size
+    and every i in nearest..generation { is_by_fork(at, branches, cutoffs.entry_list()[i].key) }
+}
+
+proof fn heir_reaches(
+  pasts: SharedPasts,
+  branches: Map<Text, Branch>,
+  cutoffs: Cutoffs,
+  id: Str,
+  generation: Int,
+  at: Time,
+  limit: Int,
+) {
+  require is_lineage(cutoffs, branches), are_shared_pasts(pasts, branches, cutoffs)
+  require 0 <= generation < cutoffs.size
+  claim if inherits_instant(branches, id, cutoffs.entry_list()[generation].key, at, limit) {
+    reaches(pasts, branches, cutoffs, id, generation, at)
+  }
+
+  reaches_by_parent(pasts, branches, cutoffs, id, generation, at)
+  if limit > 0 and branches.get(id)?.fork is some(fork) {
+    heir_reaches(pasts, branches, cutoffs, fork.parent, generation, at, limit - 1)
+  }
+}
+
+proof fn reaches_by_parent(
+  pasts: SharedPasts,
+  branches: Map<Text, Branch>,
+  cutoffs: Cutoffs,
+  id: Str,
+  generation: Int,
+  at: Time,
+) {
+  require is_lineage(cutoffs, branches), are_shared_pasts(pasts, branches, cutoffs)
+  require 0 <= generation < cutoffs.size
+  claim reaches(pasts, branches, cutoffs, id, generation, at)
+      == (id == cutoffs.entry_list()[generation].key
+        or (branches.get(id)?.fork is some(fork)
+          and at <= fork.mark.at
+          and reaches(pasts, branches, cutoffs, fork.parent, generation, at))) by {
+    cases cutoffs.has(id)
+  }
+}
+
+proof fn only_an_heir_reaches(
+  pasts: SharedPasts,
+  branches: Map<Text, Branch>,
+  cutoffs: Cutoffs,
+  id: Str,
+  generation: Int,
+  at: Time,
+  limit: Int,
+) {
+  require is_lineage(cutoffs, branches), are_shared_pasts(pasts, branches, cutoffs)
+  require 0 <= generation < cutoffs.size
+  claim if reaches(pasts, branches, cutoffs, id, generation, at)
+      and pasts.position(id) is some(index)
+      and limit > (if index < cutoffs.size { generation - index } else { index }) {
+    inherits_instant(branches, id, cutoffs.entry_list()[generation].key, at, limit)
+  }
+
+  reaches_by_parent(pasts, branches, cutoffs, id, generation, at)
+  if limit > 0 and branches.get(id)?.fork is some(fork) {
+    only_an_heir_reaches(pasts, branches, cutoffs, fork.parent, generation, at, limit - 1)
+  }
+}
+
+proof fn instants_carry_up(
+  pasts: SharedPasts,
+  branches: Map<Text, Branch>,
+  cutoffs: Cutoffs,
+  id: Str,
+  generation: Int,
+  at: Time,
+) {
+  require is_lineage(cutoffs, branches), are_shared_pasts(pasts, branches, cutoffs)
+  require 0 <= generation < cutoffs.size
+
+  spec entries = cutoffs.entry_list()
+  claim inherits_instant(branches, id, entries[generation].key, at, branches.size)
+    == (joins_at(pasts, id, entries[generation].key, at)
+      or (generation > 0
+        and is_by_fork(at, branches, entries[generation - 1].key)
+        and inherits_instant(branches, id, entries[generation - 1].key, at, branches.size)))
+
+  relatives.all_are_branches(pasts, branches, cutoffs)
+  heir_reaches(pasts, branches, cutoffs, id, generation, at, branches.size)
+  only_an_heir_reaches(pasts, branches, cutoffs, id, generation, at, branches.size)
+  if generation > 0 {
+    heir_reaches(pasts, branches, cutoffs, id, generation - 1, at, branches.size)
+    only_an_heir_reaches(pasts, branches, cutoffs, id, generation - 1, at, branches.size)
+  }
+}
+
+proof fn heirs_share(
+  branches: Map<Text, Branch>,
+  chosen: Str,
+  id: Str,
+  ancestor: Str,
+  at: Time,
+  limit: Int,
+) {
+  claim if inherits_instant(branches, chosen, ancestor, at, branches.size)
+      and inherits_instant(branches, id, ancestor, at, limit) {
+    lineage.shares_instant(branches, chosen, id, at, limit)
+  }
+
+  if limit > 0 and branches.get(id)?.fork is some(fork) {
+    heirs_share(branches, chosen, fork.parent, ancestor, at, limit - 1)
+  }
+}
+
+proof fn early_restore_is_shared(
+  pasts: SharedPasts,
+  branches: Map<Text, Branch>,
+  cutoffs: Cutoffs,
+  ancestor: Str,
+  mark: Mark,
+) {
+  require is_lineage(cutoffs, branches), are_shared_pasts(pasts, branches, cutoffs)
+  require cutoffs.get(ancestor) is some(cutoff) and mark.at <= cutoff.at
+  claim if was_restored_from(branches, ancestor, mark) { is_shared_fork(mark, branches, cutoffs) }
+
+  spec chosen = cutoffs.entry_list()[0].key
+  lineage.cutoffs_are_exact(cutoffs, branches, chosen, ancestor, 0, mark.at)
+  relatives.pasts_are_exact(pasts, branches, cutoffs)
+  prove every id, branch in branches {
+    if branch.fork is some(fork)
+        and fork.mark == mark
+        and inherits_instant(branches, fork.parent, ancestor, mark.at, branches.size) {
+      relatives.is_shared(pasts, cutoffs, id, mark.at)
+    }
+  } by {
+    heirs_share(branches, chosen, id, ancestor, mark.at, branches.size + 1)
+    relatives.none_is_missed(pasts, branches, cutoffs, id, mark.at, branches.size + 1)
+  }
+}
+
+proof fn restore_carries_up(
+  sightings: [Sighting],
+  pasts: SharedPasts,
+  branches: Map<Text, Branch>,
+  cutoffs: Cutoffs,
+  generation: Int,
+  mark: Mark,
+) {
+  require is_lineage(cutoffs, branches), are_shared_pasts(pasts, branches, cutoffs)
+  require are_fork_sightings(sightings, pasts, branches), 0 <= generation < cutoffs.size
+
+  spec entries = cutoffs.entry_list()
+  claim was_restored_from(branches, entries[generation].key, mark)
+    == (has_sighting(sightings, entries[generation].key, mark)
+      or (generation > 0
+        and is_by_fork(mark.at, branches, entries[generation - 1].key)
+        and was_restored_from(branches, entries[generation - 1].key, mark)))
+
+  prove every id: Text {
+    inherits_instant(branches, id, entries[generation].key, mark.at, branches.size)
+      == (joins_at(pasts, id, entries[generation].key, mark.at)
+        or (generation > 0
+          and is_by_fork(mark.at, branches, entries[generation - 1].key)
+          and inherits_instant(branches, id, entries[generation - 1].key, mark.at, branches.size)))
+  } by {
+    instants_carry_up(pasts, branches, cutoffs, id, generation, mark.at)
+  }
+}
+
+proof fn past_both_cutoffs_or_neither(
+  pasts: SharedPasts,
+  branches: Map<Text, Branch>,
+  cutoffs: Cutoffs,
+  generation: Int,
+  mark: Mark,
+) {
+  require is_lineage(cutoffs, branches), are_shared_pasts(pasts, branches, cutoffs)
+  require forks_agree(branches, cutoffs), 0 < generation < cutoffs.size
+
+  spec child = cutoffs.entry_list()[generation - 1]
+  claim if was_restored_from(branches, child.key, mark)
+      and is_by_fork(mark.at, branches, child.key) {
+    is_past_cutoff(mark, child.key, cutoffs)
+      == is_past_cutoff(mark, cutoffs.entry_list()[generation].key, cutoffs)
+  }
+
+  if mark.at <= child.value.at {
+    early_restore_is_shared(pasts, branches, cutoffs, child.key, mark)
+  }
+}
+
+proof fn restores_carry_up(
+  sightings: [Sighting],
+  pasts: SharedPasts,
+  branches: Map<Text, Branch>,
+  cutoffs: Cutoffs,
+  generation: Int,
+) {
+  require is_lineage(cutoffs, branches), are_shared_pasts(pasts, branches, cutoffs)
+  require are_fork_sightings(sightings, pasts, branches), forks_agree(branches, cutoffs)
+  require 0 <= generation < cutoffs.size
+
+  spec id = cutoffs.entry_list()[generation].key
+  spec child = cutoffs.entry_list()[max(generation - 1, 0)].key
+  claim every at: Time {
+    was_restored_past_cutoff(branches, cutoffs, id, at)
+      == (was_sighted_past_cutoff(sightings, cutoffs, id, at)
+        or (generation > 0
+          and branches.get(child)?.fork is some(fork)
+          and was_restored_past_cutoff(branches, cutoffs, child, min(at, fork.mark.at))))
+  }
+
+  prove every mark: Mark {
+    (was_restored_from(branches, id, mark) and is_past_cutoff(mark, id, cutoffs))
+      == ((has_sighting(sightings, id, mark) and is_past_cutoff(mark, id, cutoffs))
+        or (generation > 0
+          and is_by_fork(mark.latest(), branches, child)
+          and was_restored_from(branches, child, mark)
+          and is_past_cutoff(mark, child, cutoffs)))
+  } by {
+    restore_carries_up(sightings, pasts, branches, cutoffs, generation, mark)
+    if generation > 0 {
+      past_both_cutoffs_or_neither(pasts, branches, cutoffs, generation, mark)
+    }
+  }
+}
