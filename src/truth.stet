@@ -90,3 +90,26 @@ pub proof fn a_plan_is_truly_right(
   snapshots_are_behind(truth, past, target)
   records_are_ahead(truth, past, target)
 }
+
+// Only a wrong entry can have a snapshot passed over, so that rule costs a true inventory no plan.
+pub proof fn a_true_snapshot_is_not_passed_over(truth: Truth, past: Past, snapshot: Backup) {
+  require truth.bears_out(past.inventory), past.inventory.snapshots.has(snapshot)
+  claim every target: Instant {
+    past.can_use(snapshot, target)
+      == (snapshot.latest() <= target and past.has_position(snapshot.branch, snapshot.end))
+  }
+
+  spec branches = past.inventory.branches
+  prove every mark: Mark {
+    if past.inventory.saw(snapshot.branch, mark)
+        and mark.latest() <= snapshot.earliest()
+        and past.has_position(snapshot.branch, snapshot.end) {
+      past.has_position(snapshot.branch, mark.position)
+    }
+  } by {
+    sighting_is_true(truth, past.inventory, snapshot.branch, mark)
+    inherits_lower(
+      branches, past.chosen, snapshot.branch, mark.position, snapshot.end, branches.size,
+    )
+  }
+}

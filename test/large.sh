@@ -72,3 +72,30 @@ awk 'BEGIN {
 
 "$PROGRAM" inventory --branch b0 --target 2001-01-02T00:00:00Z > out
 grep -q '"total_bytes": 1000,' out
+
+# Each of many restores goes back past all the forks before it, and only the last goes back as far as
+# b0's snapshot. That rules it out for "retry", whether the chain is its ancestors or their relatives.
+for parent in b0 b99999; do
+  awk -v parent="$parent" '
+    function fork(id, parent, position, at) {
+      printf ",{\"id\":\"%s\",\"fork\":{\"parent\":\"%s\",\"position\":%d,\"restored_to\":\"%s\"}}\n",
+        id, parent, position, "2001-01-01T" at "Z"
+    }
+    BEGIN {
+      print "{\"branches\":[{\"id\":\"b0\"}"
+      for (n = 1; n < 100000; n++)
+        fork("b" n, "b" (n - 1), 200000 - n, sprintf("12:00:00.%06d", 200000 - n))
+      fork("retry", parent, 100, "09:00:00")
+      fork("again", "b99999", 200, "10:00:00")
+      print "],\"logs\":[],\"snapshots\":[{\"id\":\"late\",\"branch\":\"b0\","
+      print "\"start\":100,\"end\":100,\"finished_at\":\"2001-01-01T11:00:00Z\",\"bytes\":1000}]}"
+    }' > inventory
+
+  grep -v again inventory > unsuspected
+  for case in inventory:no_snapshot unsuspected:not_archived; do
+    code=0
+    "$PROGRAM" "${case%:*}" --branch retry --target 2001-01-01T13:00:00Z > out || code=$?
+    test "$code" = 1
+    grep -q "\"reason\": \"${case#*:}\"" out
+  done
+done

@@ -112,3 +112,34 @@ proof fn same_if_shared(
     same_if_shared(truth, branches, chosen, fork.parent, at, generations - 1)
   }
 }
+
+proof fn sighting_is_true(truth: Truth, inventory: Inventory, branch: Str, mark: Mark) {
+  require truth.bears_out(inventory)
+  claim if inventory.saw(branch, mark) { truth.was_at(branch, mark) }
+
+  spec branches = inventory.branches
+  prove every heir: Text {
+    if inherits_instant(branches, heir, branch, mark.at, branches.size) {
+      truth.position(heir, mark.at) == truth.position(branch, mark.at)
+    }
+  } by {
+    same_until(truth, branches, heir, branch, mark.at, branches.size)
+  }
+}
+
+proof fn inherits_lower(
+  branches: Map<Text, Branch>,
+  heir: Str,
+  id: Str,
+  lower: Int,
+  position: Int,
+  generations: Int,
+) {
+  claim if lower <= position and inherits_position(branches, heir, id, position, generations) {
+    inherits_position(branches, heir, id, lower, generations)
+  }
+
+  if generations > 0 and branches.get(heir)?.fork is some(fork) {
+    inherits_lower(branches, fork.parent, id, lower, position, generations - 1)
+  }
+}
