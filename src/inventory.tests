@@ -124,3 +124,51 @@ test "a damaged inventory doesn't crash or hang the reader" (position: u16, new_
   if new_byte is some(byte) { source[index] = byte } else { source.truncate(index) }
   _ = Inventory.parse(source) catch _ {}
 }
+
+test "of any two faults, the one that's checked first is named" {
+  // Each changes one value of the listing. They're in the order that they're checked.
+  faults = [
+    (`"parent": "main"`, `"parent": "x"`),
+    ("01+01:00", "01"),
+    (`{"id": "main"}`, `{"id": "main"}, {"id": "main"}`),
+    (`"branch": "main"`, `"branch": "x"`),
+    ("00:00:00Z", "00:00:00.0123456789Z"),
+    (`"end": 100`, `"end": 89`),
+    (`"branch": "retry"`, `"branch": "x"`),
+    ("02Z", "62Z"),
+    (`"start": 160`, `"start": 149`),
+  ]
+
+  for index, (from, to) in faults {
+    message = refusal(from, to)
+    for (later_from, later_to) in faults[index + 1..] {
+      both = listing.replace(from, to).replace(later_from, later_to)
+      expect refusal(listing, both) == message and refusal(later_from, later_to) != message
+    }
+  }
+}
+
+// Log n finished n seconds into 1970.
+fn long_listing(count: Size) -> Text {
+  logs = List.filled_by(count, n => {
+    """
+      \{"id": "{n}", "branch": "main", "start": 0, "end": {n}, "bytes": 0,
+      "finished_at": "{second(n).utc()}"}
+      """
+  })
+
+  `{"branches": [{"id": "main"}], "snapshots": [], "logs": [` + logs.join(",") + "]}"
+}
+
+fn second(n: Int) -> Instant { Instant(i128(n) * 1_000_000_000) }
+
+test "each entry of a long list gets its own time, and a bad one is named by its place" {
+  count = each(1, 4095, 4096, 4097, 10_000)
+  source = long_listing(count)
+  expect Inventory.parse(source).logs.map(log => log.mark())
+    == List.filled_by(count, n => Mark { at: second(n), position: n })
+
+  last = second(count - 1).utc().trim_suffix("Z")
+  expect refusal(listing, source.replace("{last}Z", last))
+    == "logs[{count - 1}].finished_at: \"{last}\" needs an offset, such as Z or +01:00"
+}

@@ -1,5 +1,6 @@
 // These tests run the real main on a simulated machine.
 import server/scenarios { CommandResult, run_command, start_command }
+import ./go_time { GoTime }
 
 const example: Str = embed "../example/inventory.json"
 const example_plan: Str = embed "../example/planned.json"
@@ -395,5 +396,40 @@ test "a restore doesn't count past a fork that's earlier than it" with scenarios
   again = restored("again", "middle", 200, "10:00:00Z")
   with_tool(() => {
     expect ask_retry([middle, again], [nightly, late_snapshot], [first_log]) == late_plan
+  })
+}
+
+type EntryCount = Int where 1 <= it <= 200
+
+fn expect_few_calls(forks: Size, snapshots: Size, logs: Size) {
+  input = family_listing(
+    List.filled_by(forks, n => restored("b{n}", "main", 0, "02:00:00.{n}Z")),
+    List.filled_by(snapshots, n => backup("main/{n}", 0, 0, "03:00:00.{n}", 1)),
+    List.filled_by(logs, n => backup("main/{n}", 0, 0, "05:00:00.{n}", 1)),
+  )
+
+  expect run_command("- --branch main --target 2027-01-07T04:00:00Z", input: input).exit_code == 0
+  expect GoTime.parse.calls.size <= 4 + (forks + snapshots + logs) / 1000
+}
+
+// On a busy machine, each call waits until Go's process gets a core.
+test "a request calls Go only a few times, whatever its entries are" (
+  forks: EntryCount,
+  snapshots: EntryCount,
+  logs: EntryCount,
+) with scenarios {
+  with_tool(() => expect_few_calls(forks, snapshots, logs))
+}
+
+test "a thousand more entries cost at most one more call to Go" with scenarios {
+  with_tool(() => expect_few_calls(10_000, 10_000, 10_000))
+}
+
+test "of two bad entries, the first is named, though the second has a bad time" with scenarios {
+  logs = [backup("main/a", 100, 0, "09:00:00", 10), backup("main/b", 100, 200, "13:00:00", 20)]
+  input = listing(none, [nightly], logs).replace("13:00:00Z", "13:00:00")
+  with_tool(() => {
+    expect run_command("- --branch main --target 2027-01-07T13:00:00Z", input: input)
+      == refused("logs[0].end: is before its start")
   })
 }
