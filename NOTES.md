@@ -20,6 +20,7 @@
 7. If each backup really finished within its error, and the inventory is otherwise true, it's never
    refused for its times, and rules 1 to 3 hold wherever in their ranges the true times lie.
 8. `--whole-seconds` never changes a plan, a reason or an exit code.
+9. With memory to spare on several cores, requests that start together finish no later than in turn.
 
 ## Other rules
 A backup finished from its *earliest* to its *latest*: `finished_at` minus and plus its `time_error_ms`.
@@ -57,6 +58,8 @@ Those may be outside the years 0 to 9999. A fork's are both its `restored_to`.
 - If `--target` or `--branch` is repeated, the last one counts, and the report names it.
 - Unknown fields, unknown branches, and an id that's repeated among the branches, or among one
   branch's logs or its snapshots, are refused. So is a circle of forks, if the chosen branch leads into it.
+- A malformed entry on any branch refuses the whole inventory. A fault in the JSON's shape is named first.
+  Otherwise it's the first bad entry of `branches`, then of `snapshots`, then of `logs`.
 - Positions and sizes are from 0 to 2^63 - 1, and all the sizes together have to fit in that too.
 - A whole number, including `time_error_ms`, is written with no point or exponent, so `5000.0` is refused.
 - As in Go, a time may have a comma before its fraction or a one-digit hour, but no leap second,

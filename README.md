@@ -153,7 +153,11 @@ lists, and they leave it to the restore to stop at the first change after the ta
 - That a plan restores the right data. Tests simulate databases with random restores, lost logs and
   times that are off, carry out the plan for every millisecond of every branch, and compare each answer
   with a slow model. The same databases are run 200 times slower to check `--whole-seconds`.
+- Which of several bad entries is named.
+- That requests that start together on four cores finish no later than in turn, and that one call to Go
+  reads many entries' times.
 
 The ranges of positions, sizes and instants are checked at run time, as each is read.
 
-Half a million logs across 336 branches take about 2 seconds and 270 MB, whatever their errors.
+Half a million logs across 336 branches take under a second and about 280 MB, whatever their errors.
+Requests that run at the same time each need their own memory.

@@ -3,8 +3,18 @@ package main
 
 import "time"
 
-// Parse reads text with the RFC 3339 layout, which needs Z or a numeric offset.
-func Parse(text string) Reading {
+// Parse returns a reading for each text, in order.
+func Parse(texts []string) []Reading {
+	readings := make([]Reading, len(texts))
+	for i, text := range texts {
+		readings[i] = parseOne(text)
+	}
+
+	return readings
+}
+
+// parseOne reads text with the RFC 3339 layout, which needs Z or a numeric offset.
+func parseOne(text string) Reading {
 	if parsed, err := time.Parse(time.RFC3339, text); err == nil {
 		return ReadingParsed{UnixTime{Seconds: Int(parsed.Unix()), Nanos: parsed.Nanosecond()}}
 	}

@@ -7,6 +7,7 @@ pub type Nanos = Int where 0 <= it < 1_000_000_000
 pub type Reading = parsed(UnixTime) | no_offset | malformed
 
 pub port GoTime {
-  // Parses with the RFC 3339 layout. A time that only lacks its offset is `no_offset`.
-  parse(text: Str) readonly -> Reading
+  // Parses each text with the RFC 3339 layout. A time that only lacks its offset is `no_offset`.
+  parse(texts: [Str]) readonly -> List<Reading>
+    guarded claim result.size == texts.size
 }

@@ -1,6 +1,6 @@
 // Instants, which Go's time.Parse reads. This module refuses the texts that Go would misread.
 import time { Timestamp }
-import ./go_time { GoTime }
+import ./go_time { GoTime, Reading }
 
 const nanos_per_second = 1_000_000_000
 const nanos_per_ms = 1_000_000
@@ -77,9 +77,9 @@ pub table Problem | message: Str {
 pub fn parse(text: Str) -> Instant {
   // The result is the instant that Go read, with nothing of the offset that it was written with.
   claim if succeeds {
-    any GoTime.parse(asked) returned reading {
-      asked == text
-        and reading is :parsed(unix)
+    any GoTime.parse(asked) returned readings {
+      asked == [text]
+        and readings is [:parsed(unix)]
         and i128(result) == unix.seconds * 1_000_000_000 + unix.nanos
     }
   }
@@ -89,7 +89,32 @@ pub fn parse(text: Str) -> Instant {
     mark + 10 >= text.size or any i in 1..=10 { not text[mark + i].is_digit() }
   }
 
-  unix = match GoTime.parse(text) {
+  from_reading(text, GoTime.parse([text])[0])
+}
+
+// Go runs in another process, and on a busy machine each call waits for that to get a core. So a
+// call takes many texts. It doesn't take them all, so that a bad entry stops the reading early.
+const texts_per_call = 4096
+
+// Parses a list of texts in order. Use it in place of calling `parse` in a loop.
+pub type Parser { texts: List<Str>, done: Size, batch: List<Reading> }
+
+pub fn Parser.new(take texts: List<Str>) -> Parser { Parser { texts, done: 0, batch: [] } }
+
+pub fn Parser.parse_next(edit self, text: Str) -> Instant {
+  require @done < @texts.size and text == @texts[@done]
+
+  place = @done % texts_per_call
+  if place == 0 {
+    @batch = GoTime.parse(@texts[@done..].first_items(texts_per_call))
+  }
+
+  @done += 1
+  from_reading(text, @batch[place])
+}
+
+fn from_reading(text: Str, reading: Reading) -> Instant {
+  unix = match reading {
     :parsed(parsed) => parsed
     :no_offset => fail Problem.no_offset
     :malformed => fail Problem.malformed

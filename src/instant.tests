@@ -16,7 +16,7 @@ test "a time with no offset is refused" {
 test "digits that Go would drop are refused" {
   fraction = each("1234567891", "0000000000", "9".repeat(40))
   text = "2027-01-08T14:30:00{each(".", ",")}{fraction}{each("Z", "+01:00")}"
-  expect GoTime.parse(text) is :parsed(_)
+  expect GoTime.parse([text]) is [:parsed(_)]
   expect parse(text) fails :too_precise
 }
 

@@ -135,19 +135,20 @@ fn BadField.in_entry(self, list: Str, index: Int) -> Invalid {
   Invalid { message: "{list}[{index}].{@name}: {@reason}" }
 }
 
-fn read_instant(name: Str, text: Str) -> Instant {
-  instant.parse(text) catch problem {
+fn read_instant(name: Str, text: Str, edit times: instant.Parser) -> Instant {
+  times.parse_next(text) catch problem {
     fail BadField { name, reason: "{json.quote(text)} {problem.message}" }
   }
 }
 
 fn read_branches(entries: [BranchEntry]) -> Map<Text, Branch> {
   ids = Set.of(entries.map(entry => entry.id))
+  var times = instant.Parser(entries.filter_map(entry => entry.fork?.restored_to[..]))
   var branches = Map<Text, Branch>()
   for index, entry in entries {
     {
       if branches.has(entry.id) { fail BadField { name: "id", reason: "is listed twice" } }
-      branches[entry.id] = read_branch(entry, ids)
+      branches[entry.id] = read_branch(entry, ids, edit times)
     } catch field {
       fail field.in_entry("branches", index)
     }
@@ -156,13 +157,13 @@ fn read_branches(entries: [BranchEntry]) -> Map<Text, Branch> {
   branches
 }
 
-fn read_branch(entry: BranchEntry, ids: Set<Text>) -> Branch {
+fn read_branch(entry: BranchEntry, ids: Set<Text>, edit times: instant.Parser) -> Branch {
   fork = entry.fork else return Branch { fork: none }
   if not ids.has(fork.parent) {
     fail BadField { name: "fork.parent", reason: "isn't a branch" }
   }
 
-  at = read_instant("fork.restored_to", fork.restored_to)
+  at = read_instant("fork.restored_to", fork.restored_to, edit times)
   Branch { fork: Fork { parent: fork.parent, mark: Mark { at, position: fork.position } } }
 }
 
@@ -172,6 +173,7 @@ fn read_backups(
   branches: Map<Text, Branch>,
   default_error: TimeError,
 ) -> List<Backup> {
+  var times = instant.Parser(entries.map(entry => entry.finished_at[..]))
   var backups = List<Backup>(), seen = Set<(Text, Text)>()
   for index, entry in entries {
     {
@@ -179,7 +181,7 @@ fn read_backups(
         fail BadField { name: "id", reason: "is listed twice for its branch" }
       }
 
-      backups.push(read_backup(entry, branches, default_error))
+      backups.push(read_backup(entry, branches, default_error, edit times))
     } catch field {
       fail field.in_entry(list, index)
     }
@@ -192,12 +194,13 @@ fn read_backup(
   entry: BackupEntry,
   branches: Map<Text, Branch>,
   default_error: TimeError,
+  edit times: instant.Parser,
 ) -> Backup {
   BackupEntry { id, start, end, bytes, .. } = entry
   branch = branches.get(entry.branch)
     else fail BadField { name: "branch", reason: "isn't a branch" }
 
-  finished_at = read_instant("finished_at", entry.finished_at)
+  finished_at = read_instant("finished_at", entry.finished_at, edit times)
   error_ms = entry.time_error_ms else default_error
   if end < start { fail BadField { name: "end", reason: "is before its start" } }
   if branch.fork is some(fork) {
