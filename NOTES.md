@@ -1,10 +1,10 @@
 # Notes
 
 ## Open questions
-- With `--whole-seconds`, what should be offered if rounding gives an instant that can't be restored?
-  Say that only 12:00:00.25 to 12:00:00.75 can be. Rounding gives 12:00:01, which would be refused, and
-  that breaks rule 6. For now rule 6 wins: the offer is the next whole second on that side that gets a
-  plan, however far away, or null if there's none. Without the option, 12:00:00.25 is still offered.
+- Should a restore also count for a *descendant* that inherited its instant? Say that `side` forks from
+  `main` at 12:00, wrongly listed at position 100, and has a snapshot at 100. `retry` forks from `side` at
+  09:00 and 100. A restore from `main` at 10:00 and 200 suggests that `side` began with changes that `retry`
+  abandoned. For now a restore only counts upward, so `retry` can use that snapshot. `side` itself is refused.
 
 ## Rules that must always hold
 1. My restore never starts from a snapshot that finished after the instant I asked for.
@@ -55,6 +55,7 @@ Those may be outside the years 0 to 9999. A fork's are both its `restored_to`.
 - A backup is refused if it starts before its own branch's fork, or its latest is before `restored_to`.
 - `--whole-seconds` moves only the offered instants, and only away from the target. Nothing is rounded up
   into the year 10000, so that side is null. The target and the inventory's times keep their fractions.
+- Its offer is the nearest whole second on that side that gets a plan, however far away, or null.
 - If `--target` or `--branch` is repeated, the last one counts, and the report names it.
 - Unknown fields, unknown branches, and an id that's repeated among the branches, or among one
   branch's logs or its snapshots, are refused. So is a circle of forks, if the chosen branch leads into it.

@@ -39,8 +39,8 @@ from the target, to the nearest whole seconds that can be restored.
 | `nearest_after` | `2027-01-07T12:00:00.25Z` | `2027-01-07T12:00:01Z` |
 
 An offer still always gets a plan. So if the logs after `noon` stopped at 12:00:00.75, you wouldn't be
-offered 12:00:01, but the next whole second that can be restored, or null if there's none. Nothing else
-changes: the target and a snapshot's `finished_at` keep their fractions.
+offered 12:00:01, but the next whole second that can be restored, however far away, or null if there's
+none. Nothing else changes: the target and a snapshot's `finished_at` keep their fractions.
 
 ## The inventory
 It's a JSON object with three lists, in any order, as in [the example](example/inventory.json).
@@ -85,6 +85,22 @@ its latest is at or before the other's earliest. That exits with 2, and the mess
 
 **A plan is only as safe as the error that's declared.** If a time is further off than that, a plan
 may stop short of the target, or start from a snapshot that finished after it, with no warning.
+
+## What an inventory can't settle
+**`restored_to` must be the instant that the restore really reached,** and not the one that it asked
+for. A wrong one harms other branches' plans too. Say that `main` was at 100 at 09:00, and at 200 at
+13:00. A restore asked for 12:00, but ran out of logs at 100. If it's listed at 12:00 and 100, that says
+that `main` was idle until noon. The plan for `main` at 11:00 then stops at 100, and loses two hours with
+no warning. List that fork at 09:00.
+
+**No time is compared with the clock,** so your catalog has to check for times in the future. If the
+last log is stamped 2072 in place of 2027, a target in 2030 gets a plan, which lacks every change
+after that log.
+
+**Two nulls don't mean that there's no good backup.** An instant needs a snapshot that had surely
+finished by then, and a record that's surely no earlier. With only a snapshot that finished at
+12:00:00.25, both sides are null under `--whole-seconds`, or with any `time_error_ms` above 0. A later
+log can make that snapshot usable, even an empty one if the database was idle.
 
 ## What's proved
 These hold for any inventory that the reader accepts, any branch and any target, with or without

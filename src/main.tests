@@ -433,3 +433,36 @@ test "of two bad entries, the first is named, though the second has a bad time" 
       == refused("logs[0].end: is before its start")
   })
 }
+
+// The next three are the limits that README.md gives, where the inventory can't settle the answer.
+test "a fork listed with the instant that it asked for shortens its parent's plan" with scenarios {
+  (restored_to, bytes) = each(("12:00:00Z", 5010), ("09:00:00Z", 5030))
+  logs = [first_log, backup("main/b", 100, 200, "13:00:00", 20)]
+  input = family_listing([restored("short", "main", 100, restored_to)], [nightly], logs)
+  with_tool(() => {
+    expect summary(run_command("- --branch main --target 2027-01-07T11:00:00Z", input: input))
+      == "0 planned main 11:00:00Z {bytes}, nightly main 0 02:00:00Z 5000, a main 0 100 10"
+        + if bytes == 5030 { ", b main 100 200 20" } else { "" }
+  })
+}
+
+test "a time in the future is believed" with scenarios {
+  input = listing(none, [nightly], [first_log.replace("2027", "2072")])
+  with_tool(() => {
+    expect summary(run_command("- --branch main --target 2030-01-01T00:00:00Z", input: input))
+      == "0 planned main 2030-01-01T00:00:00Z 5010, nightly main 0 02:00:00Z 5000, a main 0 100 10"
+  })
+}
+
+test "a lone snapshot may not be offered until there's a later log" with scenarios {
+  (option, error_ms, offer) = each((" --whole-seconds", 0, "12:30:00Z"), ("", 1, "12:29:59.999Z"))
+  command = "- --branch main --target 2027-01-07T13:00:00Z{option}"
+  only = backup("main/only", 0, 0, "12:00:00.25", 5000)
+  idle = backup("main/idle", 0, 0, "12:30:00", 0)
+  with_tool(() => {
+    expect summary(run_command(command, input: listing(error_ms, [only], [])))
+      == "1 unrecoverable main 13:00:00Z not_archived null null"
+    expect summary(run_command(command, input: listing(error_ms, [only], [idle])))
+      == "1 unrecoverable main 13:00:00Z not_archived {offer} null"
+  })
+}
