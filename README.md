@@ -135,7 +135,7 @@ Suppose too that each backup really finished within its error, and that the posi
 true. Then, wherever in their ranges the true times lie ([src/truth.stet](src/truth.stet)):
 
 - No two records of a history contradict each other.
-- No snapshot that ends at or before every fork on the way is passed over for an abandoned change.
+- An ancestor's snapshot is never passed over as suspect, unless its `end` is past a fork on the way.
 - A plan's snapshot had really finished by the target, and holds no later change. Its logs reach
   every change that the branch had really made by then.
 

@@ -56,11 +56,11 @@ fn shown_by_restores(branches: Map<Text, Branch>, cutoffs: Cutoffs) -> Divergenc
   var divergences = Map<Text, Time>()
   add_sightings(edit divergences, sightings, cutoffs)
 
-  proof restores_carry_up(sightings, pasts, branches, cutoffs, 0)
+  proof divergence_carries_up(sightings, pasts, branches, cutoffs, 0)
   for generation in 1..cutoffs.size {
     invariant is_carried_below(generation, divergences, sightings, branches, cutoffs)
 
-    proof restores_carry_up(sightings, pasts, branches, cutoffs, generation)
+    proof divergence_carries_up(sightings, pasts, branches, cutoffs, generation)
     child = cutoffs.key_at(generation - 1)
     if divergences.get(child) is some(first) and is_by_fork(first, branches, child) {
       keep_earliest(edit divergences, cutoffs.key_at(generation), first)

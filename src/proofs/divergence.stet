@@ -165,6 +165,8 @@ proof fn only_an_heir_reaches(
   }
 }
 
+// A branch inherits an ancestor's instant either by joining the lineage there, or through the
+// ancestor's child in the lineage.
 proof fn instants_carry_up(
   pasts: SharedPasts,
   branches: Map<Text, Branch>,
@@ -287,7 +289,8 @@ proof fn past_both_cutoffs_or_neither(
   }
 }
 
-proof fn restores_carry_up(
+// This is one step of the loop in `shown_by_restores`.
+proof fn divergence_carries_up(
   sightings: [Sighting],
   pasts: SharedPasts,
   branches: Map<Text, Branch>,
