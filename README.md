@@ -93,6 +93,11 @@ for. A wrong one harms other branches' plans too. Say that `main` was at 100 at 
 that `main` was idle until noon. The plan for `main` at 11:00 then stops at 100, and loses two hours with
 no warning. List that fork at 09:00.
 
+**A restore counts only upward.** It can cast doubt on a snapshot of the branch that it was made from, or
+of an ancestor, but not of a descendant. So a fork that's listed at too low a position can leave a suspect
+snapshot in use by a descendant, even though the fork's own branch is refused. If a branch is refused for
+its fork, mend that entry before you restore any of its descendants.
+
 **No time is compared with the clock,** so your catalog has to check for times in the future. If the
 last log is stamped 2072 in place of 2027, a target in 2030 gets a plan, which lacks every change
 after that log.

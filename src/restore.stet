@@ -60,7 +60,7 @@ pub fn decide(
     }
   }
 
-  // Rule 6.
+  // Rule 6, and the offers of rule 8.
   claim if succeeds and result is :unrecoverable(_, instants) {
     are_nearest(instants, target, at => precision.allows(at) and past.can_restore(at))
   }
