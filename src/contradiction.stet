@@ -1,12 +1,51 @@
-// Says which two of the inventory's entries contradict each other, so that one can be mended.
+// Finds two records that contradict each other, and names their entries so that one can be mended.
 import json
-import ./history { bears_on, is_kept }
+import ./frontier { is_frontier_of, lowest_from }
 import ./inventory { Backup, Branch, Inventory, Mark, has_fork_at }
 import ./lineage { Cutoffs, is_lineage }
+import ./records { bears_on, is_kept }
 import ./relatives { is_shared_fork }
 
 // `ahead` has the higher position, though it's surely no later than `behind`.
 pub data Contradiction { ahead: Mark, behind: Mark }
+
+// Whether the first mark is no further on than the second, unless it may be later.
+pub spec fn agree(first: Mark, second: Mark) -> Bool {
+  first.latest() > second.earliest() or first.position <= second.position
+}
+
+pub spec fn all_agree(marks: [Mark]) -> Bool {
+  every first in marks {
+    every second in marks { agree(first, second) }
+  }
+}
+
+// Whether no two marks that bear on the history contradict each other.
+pub spec fn is_consistent(inventory: Inventory, cutoffs: Cutoffs) -> Bool {
+  every first: Mark {
+    every second: Mark {
+      if bears_on(inventory, cutoffs, first) and bears_on(inventory, cutoffs, second) {
+        agree(first, second)
+      }
+    }
+  }
+}
+
+pub fn find(marks: [Mark], front: [Mark]) -> Contradiction? {
+  proved require is_frontier_of(front, marks)
+  claim (result is none) == all_agree(marks)
+  claim if result is some(found) {
+    marks.has(found.ahead) and marks.has(found.behind) and not agree(found.ahead, found.behind)
+  }
+
+  for ahead in marks {
+    if lowest_from(front, ahead.latest()) is some(behind) and behind.position < ahead.position {
+      return Contradiction { ahead, behind }
+    }
+  }
+
+  none
+}
 
 pub fn Contradiction.message(self, inventory: Inventory, cutoffs: Cutoffs) -> Text {
   proved require is_lineage(cutoffs, inventory.branches)

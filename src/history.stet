@@ -2,14 +2,13 @@
 part proofs/history
 
 import json { Json }
-import ./contradiction { Contradiction }
+import ./contradiction { all_agree, is_consistent }
 import ./divergence { forks_agree, has_diverged, was_past_cutoff }
 import ./frontier { find_frontier, is_frontier_of, last_time_within, lowest_from }
 import ./instant { Instant, Time }
-import ./inventory {
-  Backup, Branch, ByteCount, Invalid, Inventory, Mark, Position, has_backup_at, has_fork_at,
-}
-import ./lineage { Cutoffs, is_lineage }
+import ./inventory { Backup, ByteCount, Invalid, Inventory, Mark, Position }
+import ./lineage { Cutoffs, is_lineage, keeps, keeps_instant }
+import ./records { are_gathered, kept_marks }
 import ./relatives { is_shared_fork }
 
 // Some of one log's changes. Using any of them means reading all of the log's bytes.
@@ -34,29 +33,9 @@ pub spec fn are_by_finish(snapshots: [Backup]) -> Bool {
   }
 }
 
-pub spec fn all_agree(marks: [Mark]) -> Bool {
-  every first in marks {
-    every second in marks { agree(first, second) }
-  }
-}
-
-// Whether the first mark is no further on than the second, unless it may be later.
-pub spec fn agree(first: Mark, second: Mark) -> Bool {
-  first.latest() > second.earliest() or first.position <= second.position
-}
-
 // Whether the marks show that the database had come at least as far as the position by the instant.
 pub spec fn has_reached(marks: [Mark], position: Int, at: Time) -> Bool {
   any mark in marks { mark.latest() <= at and mark.position >= position }
-}
-
-// Whether none of the branch's changes before this position was abandoned.
-pub spec fn keeps(cutoffs: Cutoffs, branch: Str, position: Int) -> Bool {
-  cutoffs.get(branch) is some(cutoff) and position <= cutoff.position
-}
-
-pub spec fn keeps_instant(cutoffs: Cutoffs, branch: Str, at: Time) -> Bool {
-  cutoffs.get(branch) is some(cutoff) and at <= cutoff.at
 }
 
 // Whether the span is all that's kept of the log.
@@ -112,27 +91,6 @@ pub spec fn are_kept_marks(marks: [Mark], inventory: Inventory, cutoffs: Cutoffs
   }
 }
 
-// Whether the mark is a shared fork, or is before its branch's cutoff by either its latest or its
-// next change.
-pub spec fn bears_on(inventory: Inventory, cutoffs: Cutoffs, mark: Mark) -> Bool {
-  is_shared_fork(mark, inventory.branches, cutoffs) or any branch: Text {
-    inventory.records(branch, mark)
-      and (keeps_instant(cutoffs, branch, mark.latest())
-        or keeps(cutoffs, branch, mark.position + 1))
-  }
-}
-
-// Whether no two marks that bear on the history contradict each other.
-pub spec fn is_consistent(inventory: Inventory, cutoffs: Cutoffs) -> Bool {
-  every first: Mark {
-    every second: Mark {
-      if bears_on(inventory, cutoffs, first) and bears_on(inventory, cutoffs, second) {
-        agree(first, second)
-      }
-    }
-  }
-}
-
 pub fn History.of(inventory: Inventory, cutoffs: Cutoffs) -> History {
   proved require is_lineage(cutoffs, inventory.branches)
   claim succeeds == is_consistent(inventory, cutoffs)
@@ -149,7 +107,7 @@ pub fn History.of(inventory: Inventory, cutoffs: Cutoffs) -> History {
   spans = kept_spans(inventory, cutoffs)
   marks = kept_marks(inventory, cutoffs)
   front = find_frontier(marks)
-  if find_contradiction(marks, front) is some(found) {
+  if contradiction.find(marks, front) is some(found) {
     fail Invalid { message: found.message(inventory, cutoffs) }
   }
 
@@ -200,86 +158,6 @@ fn kept_span(log: Backup, cutoffs: Cutoffs) -> Span? {
   end = min(log.end, cutoff.position)
   if end <= log.start { return none }
   Span { id: log.id, branch: log.branch, start: log.start, end, bytes: log.bytes }
-}
-
-// An ancestor that sat idle at the fork's position says nothing of what its child did meanwhile, so
-// that mark is dropped too, unless it surely came by the fork. One that's below the fork's position
-// came before it, whatever its latest. One that contradicts the fork is kept so that it's reported.
-pub fn is_kept(mark: Mark, branch: Str, cutoffs: Cutoffs) -> Bool {
-  cutoffs.get(branch) is some(cutoff)
-    and (mark.latest() <= cutoff.at or mark.position < cutoff.position)
-}
-
-fn kept_marks(inventory: Inventory, cutoffs: Cutoffs) -> List<Mark> {
-  proved require is_lineage(cutoffs, inventory.branches)
-  claim are_gathered(result, inventory, cutoffs)
-  claim every i in 1..result.size { result[i - 1].position <= result[i].position }
-
-  var marks = gather_marks(inventory, cutoffs)
-  marks.sort_by(mark => (mark.position, mark.at, mark.error_ms))
-  marks
-}
-
-fn find_contradiction(marks: [Mark], front: [Mark]) -> Contradiction? {
-  proved require is_frontier_of(front, marks)
-  claim (result is none) == all_agree(marks)
-  claim if result is some(found) {
-    marks.has(found.ahead) and marks.has(found.behind) and not agree(found.ahead, found.behind)
-  }
-
-  for ahead in marks {
-    if lowest_from(front, ahead.latest()) is some(behind) and behind.position < ahead.position {
-      return Contradiction { ahead, behind }
-    }
-  }
-
-  none
-}
-
-fn gather_marks(inventory: Inventory, cutoffs: Cutoffs) -> List<Mark> {
-  proved require is_lineage(cutoffs, inventory.branches)
-  claim are_gathered(result, inventory, cutoffs)
-
-  var marks = fork_marks(inventory.branches, cutoffs)
-  marks.append(relatives.shared_forks(inventory.branches, cutoffs))
-  marks.append(backup_marks(inventory.snapshots, cutoffs))
-  marks.append(backup_marks(inventory.logs, cutoffs))
-  marks
-}
-
-fn fork_marks(branches: Map<Text, Branch>, cutoffs: Cutoffs) -> List<Mark> {
-  claim every mark in result {
-    any id, _ in branches {
-      has_fork_at(branches, id, mark) and is_kept(mark, id, cutoffs)
-    }
-  }
-
-  claim every id, branch in branches {
-    if branch.fork is some(fork) and is_kept(fork.mark, id, cutoffs) { result.has(fork.mark) }
-  }
-
-  var marks = List<Mark>()
-  for id, branch in branches {
-    if branch.fork is some(fork) and is_kept(fork.mark, id, cutoffs) { marks.push(fork.mark) }
-  }
-
-  marks
-}
-
-fn backup_marks(backups: [Backup], cutoffs: Cutoffs) -> List<Mark> {
-  claim every mark in result {
-    any backup in backups {
-      has_backup_at(backups, backup.branch, mark) and is_kept(mark, backup.branch, cutoffs)
-    }
-  }
-
-  claim every backup in backups {
-    if is_kept(backup.mark(), backup.branch, cutoffs) { result.has(backup.mark()) }
-  }
-
-  backups.filter_map(backup => {
-    if is_kept(backup.mark(), backup.branch, cutoffs) { backup.mark() } else { none }
-  })
 }
 
 // Returns the first position that's known to come after every change made by the target. There's

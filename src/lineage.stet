@@ -14,6 +14,16 @@ pub type Cutoffs = Map<Text, Cutoff>
 // The chosen branch keeps all of its own changes, and its own records whatever their errors.
 pub const no_cutoff = Cutoff { at: instant.forever, position: Int.max_value() }
 
+// Whether none of the branch's changes before this position was abandoned.
+pub spec fn keeps(cutoffs: Cutoffs, branch: Str, position: Int) -> Bool {
+  cutoffs.get(branch) is some(cutoff) and position <= cutoff.position
+}
+
+// Whether nothing that the branch did until this instant was abandoned.
+pub spec fn keeps_instant(cutoffs: Cutoffs, branch: Str, at: Time) -> Bool {
+  cutoffs.get(branch) is some(cutoff) and at <= cutoff.at
+}
+
 // These four say what a branch inherited from the forks alone, and know nothing of cutoffs. Each
 // looks at `generations` branches at most, so that it ends even in a circle of forks.
 

@@ -1,6 +1,7 @@
 // Answers a request, from the inventory and the chosen branch to a plan or the nearest instants.
 part proofs/restore
 
+import ./contradiction
 import ./history { History, Span }
 import ./instant { Instant, Precision, Time }
 import ./inventory { Backup, Inventory, Mark, Position }

@@ -1,6 +1,7 @@
 // What a right answer is, for an inventory and a chosen branch. Only claims use this module, and it
 // calls none of the planner's code.
-import ./history { Span, agree }
+import ./contradiction { agree }
+import ./history { Span }
 import ./instant { Instant, Time }
 import ./inventory { Backup, Inventory, Mark, Position, has_fork_at }
 import ./lineage { has_root, inherits_instant, inherits_position, shares_instant }

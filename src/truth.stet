@@ -2,13 +2,13 @@
 // stated of what really happened, so it can't share a mistake with the rules for records and goals.
 part proofs/truth
 
+import ./contradiction { agree }
 import ./instant { Instant, Precision, Time }
 import ./inventory { Backup, Branch, Inventory, Mark, has_fork_at }
 import ./lineage { has_root, inherits_instant, inherits_position, shares_instant }
 import ./restore { decide }
 import ./routes { end_of }
 import ./rules { Past }
-import ./history { agree }
 
 // When each of a branch's changes was really made, including those that it kept from its ancestors.
 pub spec data Truth { changes: Map<Text, List<Time>> }

@@ -1,10 +1,6 @@
 // Why a history's marks are just those that its branch kept.
 part of history
 
-spec fn are_gathered(marks: [Mark], inventory: Inventory, cutoffs: Cutoffs) -> Bool {
-  every mark: Mark { marks.has(mark) == bears_on(inventory, cutoffs, mark) }
-}
-
 // Each ancestor's cutoff is itself a mark, so one that's past it in only one way disagrees with it.
 proof fn cutoffs_are_marked(marks: [Mark], inventory: Inventory, cutoffs: Cutoffs) {
   require is_lineage(cutoffs, inventory.branches)

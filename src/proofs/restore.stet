@@ -18,7 +18,7 @@ proof fn same_positions(past: Past, cutoffs: Cutoffs, branch: Str, position: Int
 
   about is_cut_by(past, cutoffs), past.has_position(branch, position)
   claim past.has_position(branch, position)
-    == (branch == past.chosen or history.keeps(cutoffs, branch, position))
+    == (branch == past.chosen or lineage.keeps(cutoffs, branch, position))
   claim cutoffs.get(past.chosen) == lineage.no_cutoff
 
   lineage.cutoffs_are_exact(
@@ -30,7 +30,7 @@ proof fn same_instants(past: Past, cutoffs: Cutoffs, branch: Str, at: Time) {
   require is_cut_by(past, cutoffs)
 
   about is_cut_by(past, cutoffs), past.has_instant(branch, at)
-  claim past.has_instant(branch, at) == history.keeps_instant(cutoffs, branch, at)
+  claim past.has_instant(branch, at) == lineage.keeps_instant(cutoffs, branch, at)
 
   lineage.cutoffs_are_exact(cutoffs, past.inventory.branches, past.chosen, branch, 0, at)
 }
@@ -38,7 +38,7 @@ proof fn same_instants(past: Past, cutoffs: Cutoffs, branch: Str, at: Time) {
 proof fn same_contradictions(past: Past, cutoffs: Cutoffs) {
   require is_cut_by(past, cutoffs),
     lineage.has_root(past.inventory.branches, past.chosen, past.inventory.branches.size)
-  claim past.makes_sense() == history.is_consistent(past.inventory, cutoffs)
+  claim past.makes_sense() == contradiction.is_consistent(past.inventory, cutoffs)
 }
 
 proof fn same_marks(kept: History, past: Past, cutoffs: Cutoffs) {
