@@ -1,10 +1,9 @@
 // Finds two records that contradict each other, and names their entries so that one can be mended.
 import json
 import ./frontier { is_frontier_of, lowest_from }
-import ./inventory { Backup, Branch, Inventory, Mark, has_fork_at }
-import ./lineage { Cutoffs, is_lineage }
-import ./records { bears_on, is_kept }
-import ./relatives { is_shared_fork }
+import ./inventory { Backup, Inventory, Mark }
+import ./lineage { Cutoffs }
+import ./records { Forks, are_kept_forks, bears_on, is_kept }
 
 // `ahead` has the higher position, though it's surely no later than `behind`.
 pub data Contradiction { ahead: Mark, behind: Mark }
@@ -47,21 +46,23 @@ pub fn find(marks: [Mark], front: [Mark]) -> Contradiction? {
   none
 }
 
-pub fn Contradiction.message(self, inventory: Inventory, cutoffs: Cutoffs) -> Text {
-  proved require is_lineage(cutoffs, inventory.branches)
+pub fn Contradiction.message(self, inventory: Inventory, cutoffs: Cutoffs, forks: Forks) -> Text {
+  proved require are_kept_forks(forks, inventory.branches, cutoffs)
   proved require bears_on(inventory, cutoffs, @ahead), bears_on(inventory, cutoffs, @behind)
 
-  "the history contradicts itself: it's at position {describe(@ahead, inventory, cutoffs)}, "
-    + "but at {describe(@behind, inventory, cutoffs)}"
+  ahead = describe(@ahead, inventory, cutoffs, forks)
+  behind = describe(@behind, inventory, cutoffs, forks)
+  "the history contradicts itself: it's at position {ahead}, but at {behind}"
 }
 
 // Several entries may give one mark. Taking the least name keeps the inventory's order out of it.
-fn describe(mark: Mark, inventory: Inventory, cutoffs: Cutoffs) -> Text {
-  proved require is_lineage(cutoffs, inventory.branches), bears_on(inventory, cutoffs, mark)
+fn describe(mark: Mark, inventory: Inventory, cutoffs: Cutoffs, forks: Forks) -> Text {
+  proved require are_kept_forks(forks, inventory.branches, cutoffs),
+    bears_on(inventory, cutoffs, mark)
 
   name = name_backup("log", inventory.logs, mark, cutoffs)
     else name_backup("snapshot", inventory.snapshots, mark, cutoffs)
-    else name_fork(inventory.branches, mark, cutoffs)
+    else name_fork(forks, mark)
     else panic("each of a history's marks came from an entry")
 
   error = if mark.error_ms == 0 { "" } else { " give or take {mark.error_ms} ms" }
@@ -79,28 +80,12 @@ fn name_backup(kind: Str, backups: [Backup], mark: Mark, cutoffs: Cutoffs) -> Te
     .min()
 }
 
-fn name_fork(branches: Map<Text, Branch>, mark: Mark, cutoffs: Cutoffs) -> Text? {
-  proved require is_lineage(cutoffs, branches)
-  claim (result is not none)
-    == (is_shared_fork(mark, branches, cutoffs) or any id: Text {
-      has_fork_at(branches, id, mark) and is_kept(mark, id, cutoffs)
-    })
-
-  pasts = relatives.find_shared_pasts(branches, cutoffs)
-  proof relatives.pasts_are_exact(pasts, branches, cutoffs)
+fn name_fork(forks: Forks, mark: Mark) -> Text? {
+  claim (result is not none) == any _, fork in forks { fork == mark }
 
   var names = List<Text>()
-  for id, branch in branches {
-    invariant (names.size > 0) == any done, _ in branches {
-      not _rest.has(done)
-        and has_fork_at(branches, done, mark)
-        and (is_kept(mark, done, cutoffs) or relatives.is_shared(pasts, cutoffs, done, mark.at))
-    }
-
-    if branch.fork?.mark == mark
-        and (is_kept(mark, id, cutoffs) or relatives.is_shared(pasts, cutoffs, id, mark.at)) {
-      names.push("the fork of branch {json.quote(id)}")
-    }
+  for id, fork in forks {
+    if fork == mark { names.push("the fork of branch {json.quote(id)}") }
   }
 
   names.min()

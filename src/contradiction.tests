@@ -1,6 +1,7 @@
 import random
-import ./samples { backup, forked, forked_inventory, history_of, root }
 import ./instant { Instant }
+import ./inventory { Branch }
+import ./samples { backup, forked, forked_inventory, history_of, root }
 
 // Returns the entries that the refusal names, which it puts in parentheses.
 fn named(inventory: Inventory, branch: Str) -> List<Text> {

@@ -26,15 +26,16 @@ pub spec fn was_past_cutoff(inventory: Inventory, cutoffs: Cutoffs, branch: Str,
 data Sighting { branch: Text, mark: Mark }
 
 // The history has to be checked for contradictions first.
-pub fn find(inventory: Inventory, cutoffs: Cutoffs) -> Divergences {
+pub fn find(inventory: Inventory, cutoffs: Cutoffs, pasts: SharedPasts) -> Divergences {
   proved require is_lineage(cutoffs, inventory.branches), forks_agree(inventory.branches, cutoffs)
+  proved require are_shared_pasts(pasts, inventory.branches, cutoffs)
   claim every branch: Text {
     every at: Time {
       has_diverged(result, branch, at) == was_past_cutoff(inventory, cutoffs, branch, at)
     }
   }
 
-  var divergences = shown_by_restores(inventory.branches, cutoffs)
+  var divergences = shown_by_restores(inventory.branches, cutoffs, pasts)
   add_sightings(edit divergences, backup_sightings(inventory.logs), cutoffs)
   add_sightings(edit divergences, backup_sightings(inventory.snapshots), cutoffs)
   divergences
@@ -43,15 +44,19 @@ pub fn find(inventory: Inventory, cutoffs: Cutoffs) -> Divergences {
 // Following each restore up through its forks would take quadratic time. So it's counted for the
 // nearest of the chosen branch's ancestors, and only the earliest is carried on to that one's
 // parent.
-fn shown_by_restores(branches: Map<Text, Branch>, cutoffs: Cutoffs) -> Divergences {
+fn shown_by_restores(
+  branches: Map<Text, Branch>,
+  cutoffs: Cutoffs,
+  pasts: SharedPasts,
+) -> Divergences {
   proved require is_lineage(cutoffs, branches), forks_agree(branches, cutoffs)
+  proved require are_shared_pasts(pasts, branches, cutoffs)
   claim every id: Text {
     every at: Time {
       has_diverged(result, id, at) == was_restored_past_cutoff(branches, cutoffs, id, at)
     }
   }
 
-  pasts = relatives.find_shared_pasts(branches, cutoffs)
   sightings = fork_sightings(branches, pasts)
   var divergences = Map<Text, Time>()
   add_sightings(edit divergences, sightings, cutoffs)

@@ -8,8 +8,8 @@ import ./frontier { find_frontier, is_frontier_of, last_time_within, lowest_from
 import ./instant { Instant, Time }
 import ./inventory { Backup, ByteCount, Invalid, Inventory, Mark, Position }
 import ./lineage { Cutoffs, is_lineage, keeps, keeps_instant }
-import ./records { are_gathered, kept_marks }
-import ./relatives { is_shared_fork }
+import ./records { are_gathered, kept_forks, kept_marks }
+import ./relatives { SharedPasts, are_shared_pasts, find_shared_pasts, is_shared_fork }
 
 // Some of one log's changes. Using any of them means reading all of the log's bytes.
 pub data Span is Json { id: Text, branch: Text, start: Position, end: Position, bytes: ByteCount }
@@ -105,14 +105,16 @@ pub fn History.of(inventory: Inventory, cutoffs: Cutoffs) -> History {
   }
 
   spans = kept_spans(inventory, cutoffs)
-  marks = kept_marks(inventory, cutoffs)
+  pasts = find_shared_pasts(inventory.branches, cutoffs)
+  forks = kept_forks(inventory.branches, cutoffs, pasts)
+  marks = kept_marks(inventory, cutoffs, forks)
   front = find_frontier(marks)
   if contradiction.find(marks, front) is some(found) {
-    fail Invalid { message: found.message(inventory, cutoffs) }
+    fail Invalid { message: found.message(inventory, cutoffs, forks) }
   }
 
   proof kept_forks_agree(marks, inventory, cutoffs)
-  snapshots = kept_snapshots(inventory, cutoffs)
+  snapshots = kept_snapshots(inventory, cutoffs, pasts)
 
   proof nothing_abandoned_is_marked(marks, inventory, cutoffs)
   prove every snapshot in snapshots { has_reached(marks, snapshot.end, snapshot.latest()) } by {
@@ -122,12 +124,13 @@ pub fn History.of(inventory: Inventory, cutoffs: Cutoffs) -> History {
   History { snapshots, spans, marks: proof_only(marks), frontier: front }
 }
 
-fn kept_snapshots(inventory: Inventory, cutoffs: Cutoffs) -> List<Backup> {
+fn kept_snapshots(inventory: Inventory, cutoffs: Cutoffs, pasts: SharedPasts) -> List<Backup> {
   proved require is_lineage(cutoffs, inventory.branches), forks_agree(inventory.branches, cutoffs)
+  proved require are_shared_pasts(pasts, inventory.branches, cutoffs)
   claim are_kept_snapshots(result, inventory, cutoffs) and are_by_finish(result)
 
   // One that surely finished after an abandoned change may hold it, whatever its listed end.
-  divergences = divergence.find(inventory, cutoffs)
+  divergences = divergence.find(inventory, cutoffs, pasts)
   var snapshots = inventory.snapshots.filter(snapshot => {
     is_whole_kept(snapshot, cutoffs)
       and not has_diverged(divergences, snapshot.branch, snapshot.earliest())

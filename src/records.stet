@@ -1,7 +1,10 @@
 // Finds which of the inventory's forks and backups are records of the chosen branch's history.
 import ./inventory { Backup, Branch, Inventory, Mark, has_backup_at, has_fork_at }
 import ./lineage { Cutoffs, is_lineage, keeps, keeps_instant }
-import ./relatives { is_shared_fork }
+import ./relatives { SharedPasts, are_shared_pasts, is_shared, is_shared_fork }
+
+// The forks that are records of the history, by the branch that each one made.
+pub type Forks = Map<Text, Mark>
 
 // Whether the mark is a shared fork, or is before its branch's cutoff by either its latest or its
 // next change.
@@ -17,6 +20,15 @@ pub spec fn are_gathered(marks: [Mark], inventory: Inventory, cutoffs: Cutoffs) 
   every mark: Mark { marks.has(mark) == bears_on(inventory, cutoffs, mark) }
 }
 
+pub spec fn are_kept_forks(forks: Forks, branches: Map<Text, Branch>, cutoffs: Cutoffs) -> Bool {
+  every mark: Mark {
+    (any _, fork in forks { fork == mark })
+      == (is_shared_fork(mark, branches, cutoffs) or any id: Text {
+        has_fork_at(branches, id, mark) and is_kept(mark, id, cutoffs)
+      })
+  }
+}
+
 // An ancestor that sat idle at the fork's position says nothing of what its child did meanwhile, so
 // that mark is dropped too, unless it surely came by the fork. One that's below the fork's position
 // came before it, whatever its latest. One that contradicts the fork is kept so that it's reported.
@@ -25,43 +37,59 @@ pub fn is_kept(mark: Mark, branch: Str, cutoffs: Cutoffs) -> Bool {
     and (mark.latest() <= cutoff.at or mark.position < cutoff.position)
 }
 
-pub fn kept_marks(inventory: Inventory, cutoffs: Cutoffs) -> List<Mark> {
-  proved require is_lineage(cutoffs, inventory.branches)
+// A fork belongs to the history in two cases. `is_shared` finds a restore to an instant in the
+// chosen branch's past, whichever branch it made. `is_kept` adds an ancestor's own fork that's
+// below its cutoff in position, but after it in time. Only a wrong inventory has such a fork, and
+// leaving it out would hide the contradiction.
+fn is_kept_fork(mark: Mark, branch: Str, cutoffs: Cutoffs, pasts: SharedPasts) -> Bool {
+  is_shared(pasts, cutoffs, branch, mark.at) or is_kept(mark, branch, cutoffs)
+}
+
+pub fn kept_forks(branches: Map<Text, Branch>, cutoffs: Cutoffs, pasts: SharedPasts) -> Forks {
+  proved require is_lineage(cutoffs, branches), are_shared_pasts(pasts, branches, cutoffs)
+  claim are_kept_forks(result, branches, cutoffs)
+  claim every id, mark in result { has_fork_at(branches, id, mark) }
+
+  var forks = Map<Text, Mark>()
+  for id, branch in branches {
+    invariant every kept, mark in forks {
+      has_fork_at(branches, kept, mark) and is_kept_fork(mark, kept, cutoffs, pasts)
+    }
+
+    invariant every done, listed in branches {
+      if not _rest.has(done)
+          and listed.fork is some(fork)
+          and is_kept_fork(fork.mark, done, cutoffs, pasts) {
+        forks.has(done)
+      }
+    }
+
+    if branch.fork is some(fork) and is_kept_fork(fork.mark, id, cutoffs, pasts) {
+      forks[id] = fork.mark
+    }
+  }
+
+  proof relatives.pasts_are_exact(pasts, branches, cutoffs)
+  forks
+}
+
+pub fn kept_marks(inventory: Inventory, cutoffs: Cutoffs, forks: Forks) -> List<Mark> {
+  proved require are_kept_forks(forks, inventory.branches, cutoffs)
   claim are_gathered(result, inventory, cutoffs)
   claim every i in 1..result.size { result[i - 1].position <= result[i].position }
 
-  var marks = gather_marks(inventory, cutoffs)
+  var marks = gather_marks(inventory, cutoffs, forks)
   marks.sort_by(mark => (mark.position, mark.at, mark.error_ms))
   marks
 }
 
-fn gather_marks(inventory: Inventory, cutoffs: Cutoffs) -> List<Mark> {
-  proved require is_lineage(cutoffs, inventory.branches)
+fn gather_marks(inventory: Inventory, cutoffs: Cutoffs, forks: Forks) -> List<Mark> {
+  proved require are_kept_forks(forks, inventory.branches, cutoffs)
   claim are_gathered(result, inventory, cutoffs)
 
-  var marks = fork_marks(inventory.branches, cutoffs)
-  marks.append(relatives.shared_forks(inventory.branches, cutoffs))
+  var marks = forks.values()
   marks.append(backup_marks(inventory.snapshots, cutoffs))
   marks.append(backup_marks(inventory.logs, cutoffs))
-  marks
-}
-
-fn fork_marks(branches: Map<Text, Branch>, cutoffs: Cutoffs) -> List<Mark> {
-  claim every mark in result {
-    any id, _ in branches {
-      has_fork_at(branches, id, mark) and is_kept(mark, id, cutoffs)
-    }
-  }
-
-  claim every id, branch in branches {
-    if branch.fork is some(fork) and is_kept(fork.mark, id, cutoffs) { result.has(fork.mark) }
-  }
-
-  var marks = List<Mark>()
-  for id, branch in branches {
-    if branch.fork is some(fork) and is_kept(fork.mark, id, cutoffs) { marks.push(fork.mark) }
-  }
-
   marks
 }
 

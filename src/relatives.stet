@@ -1,5 +1,5 @@
-// Finds the restores that went back to an instant in the chosen branch's past. Each says where that
-// branch was at the time, even if it made a child, a sibling or a more distant relative.
+// Finds until when each branch had the same past as the chosen one. A restore to an instant in that
+// past says where the chosen branch was, even if it made a child, a sibling or a distant relative.
 part proofs/relatives
 
 import ./instant { Time }
@@ -19,38 +19,6 @@ pub spec fn is_shared_fork(mark: Mark, branches: Map<Text, Branch>, cutoffs: Cut
     has_fork_at(branches, id, mark)
       and shares_instant(branches, cutoffs.entry_list()[0].key, id, mark.at, branches.size)
   }
-}
-
-pub fn shared_forks(branches: Map<Text, Branch>, cutoffs: Cutoffs) -> List<Mark> {
-  proved require is_lineage(cutoffs, branches)
-  claim every mark: Mark { result.has(mark) == is_shared_fork(mark, branches, cutoffs) }
-
-  pasts = find_shared_pasts(branches, cutoffs)
-  proof pasts_are_exact(pasts, branches, cutoffs)
-  forks_within(pasts, branches, cutoffs)
-}
-
-fn forks_within(pasts: SharedPasts, branches: Map<Text, Branch>, cutoffs: Cutoffs) -> List<Mark> {
-  claim every mark in result {
-    any id, _ in branches {
-      has_fork_at(branches, id, mark) and is_shared(pasts, cutoffs, id, mark.at)
-    }
-  }
-
-  claim every id, branch in branches {
-    if branch.fork is some(fork) and is_shared(pasts, cutoffs, id, fork.mark.at) {
-      result.has(fork.mark)
-    }
-  }
-
-  var marks = List<Mark>()
-  for id, branch in branches {
-    if branch.fork is some(fork) and is_shared(pasts, cutoffs, id, fork.mark.at) {
-      marks.push(fork.mark)
-    }
-  }
-
-  marks
 }
 
 // Whether the branch had the same past as the chosen one until this instant.
