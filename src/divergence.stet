@@ -2,7 +2,7 @@
 part proofs/divergence
 
 import ./instant { Time }
-import ./inventory { Backup, Branch, Inventory, Mark, has_backup_at }
+import ./inventory { Backup, Branch, Fork, Inventory, Mark, has_backup_at }
 import ./lineage { Cutoffs, inherits_instant, is_lineage, was_restored_from }
 import ./relatives { SharedPasts, are_shared_pasts, is_shared_fork }
 
@@ -23,8 +23,6 @@ pub spec fn was_past_cutoff(inventory: Inventory, cutoffs: Cutoffs, branch: Str,
   }
 }
 
-data Sighting { branch: Text, mark: Mark }
-
 // The history has to be checked for contradictions first.
 pub fn find(inventory: Inventory, cutoffs: Cutoffs, pasts: SharedPasts) -> Divergences {
   proved require is_lineage(cutoffs, inventory.branches), forks_agree(inventory.branches, cutoffs)
@@ -36,8 +34,8 @@ pub fn find(inventory: Inventory, cutoffs: Cutoffs, pasts: SharedPasts) -> Diver
   }
 
   var divergences = shown_by_restores(inventory.branches, cutoffs, pasts)
-  add_sightings(edit divergences, backup_sightings(inventory.logs), cutoffs)
-  add_sightings(edit divergences, backup_sightings(inventory.snapshots), cutoffs)
+  add_backups(edit divergences, inventory.logs, cutoffs)
+  add_backups(edit divergences, inventory.snapshots, cutoffs)
   divergences
 }
 
@@ -57,15 +55,13 @@ fn shown_by_restores(
     }
   }
 
-  sightings = fork_sightings(branches, pasts)
-  var divergences = Map<Text, Time>()
-  add_sightings(edit divergences, sightings, cutoffs)
+  var divergences = shown_where_joined(branches, cutoffs, pasts)
 
-  proof divergence_carries_up(sightings, pasts, branches, cutoffs, 0)
+  proof divergence_carries_up(pasts, branches, cutoffs, 0)
   for generation in 1..cutoffs.size {
-    invariant is_carried_below(generation, divergences, sightings, branches, cutoffs)
+    invariant is_carried_below(generation, divergences, pasts, branches, cutoffs)
 
-    proof divergence_carries_up(sightings, pasts, branches, cutoffs, generation)
+    proof divergence_carries_up(pasts, branches, cutoffs, generation)
     child = cutoffs.key_at(generation - 1)
     if divergences.get(child) is some(first) and is_by_fork(first, branches, child) {
       keep_earliest(edit divergences, cutoffs.key_at(generation), first)
@@ -79,48 +75,53 @@ fn is_by_fork(at: Time, branches: Map<Text, Branch>, id: Str) -> Bool {
   branches.get(id)?.fork is some(fork) and at <= fork.mark.at
 }
 
-spec fn has_sighting(sightings: [Sighting], branch: Str, mark: Mark) -> Bool {
-  any sighting in sightings { sighting.branch == branch and sighting.mark == mark }
-}
-
-fn backup_sightings(backups: [Backup]) -> List<Sighting> {
-  claim every branch: Text {
-    every mark: Mark {
-      has_sighting(result, branch, mark) == has_backup_at(backups, branch, mark)
+// Counts each restore only for the ancestor where it joins the lineage.
+fn shown_where_joined(
+  branches: Map<Text, Branch>,
+  cutoffs: Cutoffs,
+  pasts: SharedPasts,
+) -> Divergences {
+  claim every id: Text {
+    every at: Time {
+      has_diverged(result, id, at) == was_joined_past_cutoff(pasts, branches, cutoffs, id, at)
     }
   }
 
-  backups.map(backup => Sighting { branch: backup.branch, mark: backup.mark() })
-}
-
-fn fork_sightings(branches: Map<Text, Branch>, pasts: SharedPasts) -> List<Sighting> {
-  claim are_fork_sightings(result, pasts, branches)
-
-  var sightings = List<Sighting>()
+  var divergences = Map<Text, Time>()
   for _, branch in branches {
+    invariant every id, first in divergences {
+      was_joined_past_cutoff(pasts, branches, cutoffs, id, first)
+    }
+
+    invariant every id, done in branches {
+      if not _rest.has(id) and done.fork is some(fork) {
+        is_counted(fork, divergences, pasts, cutoffs)
+      }
+    }
+
     if branch.fork is some(fork)
         and pasts.get(fork.parent) is some(past)
-        and fork.mark.at <= past.until {
-      sightings.push(Sighting { branch: past.ancestor, mark: fork.mark })
+        and fork.mark.at <= past.until
+        and is_past_cutoff(fork.mark, past.ancestor, cutoffs) {
+      keep_earliest(edit divergences, past.ancestor, fork.mark.latest())
     }
   }
 
-  sightings
+  divergences
 }
 
-fn add_sightings(edit divergences: Divergences, sightings: [Sighting], cutoffs: Cutoffs) {
-  claim every branch: Text {
+fn add_backups(edit divergences: Divergences, backups: [Backup], cutoffs: Cutoffs) {
+  claim every id: Text {
     every at: Time {
-      has_diverged(divergences, branch, at)
-        == (has_diverged(old divergences, branch, at)
-          or was_sighted_past_cutoff(sightings, cutoffs, branch, at))
+      has_diverged(divergences, id, at)
+        == (has_diverged(old divergences, id, at)
+          or was_backed_up_past_cutoff(backups, cutoffs, id, at))
     }
   }
 
-  for sighting in sightings {
-    Sighting { branch, mark } = sighting
-    if is_past_cutoff(mark, branch, cutoffs) {
-      keep_earliest(edit divergences, branch, mark.latest())
+  for backup in backups {
+    if is_past_cutoff(backup.mark(), backup.branch, cutoffs) {
+      keep_earliest(edit divergences, backup.branch, backup.latest())
     }
   }
 }

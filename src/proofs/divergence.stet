@@ -28,14 +28,23 @@ spec fn was_restored_past_cutoff(
   }
 }
 
-spec fn was_sighted_past_cutoff(
-  sightings: [Sighting],
+spec fn was_backed_up_past_cutoff(backups: [Backup], cutoffs: Cutoffs, id: Str, at: Time) -> Bool {
+  any mark: Mark {
+    has_backup_at(backups, id, mark) and mark.latest() <= at and is_past_cutoff(mark, id, cutoffs)
+  }
+}
+
+spec fn was_joined_past_cutoff(
+  pasts: SharedPasts,
+  branches: Map<Text, Branch>,
   cutoffs: Cutoffs,
   id: Str,
   at: Time,
 ) -> Bool {
   any mark: Mark {
-    has_sighting(sightings, id, mark) and mark.latest() <= at and is_past_cutoff(mark, id, cutoffs)
+    restore_joins_at(pasts, branches, id, mark)
+      and mark.latest() <= at
+      and is_past_cutoff(mark, id, cutoffs)
   }
 }
 
@@ -44,33 +53,39 @@ spec fn joins_at(pasts: SharedPasts, id: Str, ancestor: Str, at: Time) -> Bool {
   pasts.get(id) is some(past) and past.ancestor == ancestor and at <= past.until
 }
 
-spec fn are_fork_sightings(
-  sightings: [Sighting],
+// Whether the mark is the fork of a restore whose parent joins the lineage at this ancestor.
+spec fn restore_joins_at(
   pasts: SharedPasts,
   branches: Map<Text, Branch>,
+  ancestor: Str,
+  mark: Mark,
 ) -> Bool {
-  (every sighting in sightings {
-    any _, branch in branches {
-      branch.fork is some(fork)
-        and fork.mark == sighting.mark
-        and joins_at(pasts, fork.parent, sighting.branch, fork.mark.at)
-    }
-  })
-    and every _, branch in branches {
-      if branch.fork is some(fork)
-          and pasts.get(fork.parent) is some(past)
-          and fork.mark.at <= past.until {
-        has_sighting(sightings, past.ancestor, fork.mark)
-      }
-    }
+  any _, branch in branches {
+    branch.fork is some(fork)
+      and fork.mark == mark
+      and joins_at(pasts, fork.parent, ancestor, mark.at)
+  }
 }
 
-// Whether the ancestors below this generation have all their restores, and the rest only their
-// sightings.
+spec fn is_counted(
+  fork: Fork,
+  divergences: Divergences,
+  pasts: SharedPasts,
+  cutoffs: Cutoffs,
+) -> Bool {
+  if pasts.get(fork.parent) is some(past)
+      and fork.mark.at <= past.until
+      and is_past_cutoff(fork.mark, past.ancestor, cutoffs) {
+    has_diverged(divergences, past.ancestor, fork.mark.latest())
+  }
+}
+
+// Whether the ancestors below this generation have all their restores, and the rest only those that
+// join the lineage at them.
 spec fn is_carried_below(
   generation: Int,
   divergences: Divergences,
-  sightings: [Sighting],
+  pasts: SharedPasts,
   branches: Map<Text, Branch>,
   cutoffs: Cutoffs,
 ) -> Bool {
@@ -80,7 +95,7 @@ spec fn is_carried_below(
         == if cutoffs.position(id) is some(index) and index < generation {
           was_restored_past_cutoff(branches, cutoffs, id, at)
         } else {
-          was_sighted_past_cutoff(sightings, cutoffs, id, at)
+          was_joined_past_cutoff(pasts, branches, cutoffs, id, at)
         }
     }
   }
@@ -239,7 +254,6 @@ proof fn early_restore_is_shared(
 }
 
 proof fn restore_carries_up(
-  sightings: [Sighting],
   pasts: SharedPasts,
   branches: Map<Text, Branch>,
   cutoffs: Cutoffs,
@@ -247,11 +261,11 @@ proof fn restore_carries_up(
   mark: Mark,
 ) {
   require is_lineage(cutoffs, branches), are_shared_pasts(pasts, branches, cutoffs)
-  require are_fork_sightings(sightings, pasts, branches), 0 <= generation < cutoffs.size
+  require 0 <= generation < cutoffs.size
 
   spec entries = cutoffs.entry_list()
   claim was_restored_from(branches, entries[generation].key, mark)
-    == (has_sighting(sightings, entries[generation].key, mark)
+    == (restore_joins_at(pasts, branches, entries[generation].key, mark)
       or (generation > 0
         and is_by_fork(mark.at, branches, entries[generation - 1].key)
         and was_restored_from(branches, entries[generation - 1].key, mark)))
@@ -291,21 +305,20 @@ proof fn past_both_cutoffs_or_neither(
 
 // This is one step of the loop in `shown_by_restores`.
 proof fn divergence_carries_up(
-  sightings: [Sighting],
   pasts: SharedPasts,
   branches: Map<Text, Branch>,
   cutoffs: Cutoffs,
   generation: Int,
 ) {
   require is_lineage(cutoffs, branches), are_shared_pasts(pasts, branches, cutoffs)
-  require are_fork_sightings(sightings, pasts, branches), forks_agree(branches, cutoffs)
+  require forks_agree(branches, cutoffs)
   require 0 <= generation < cutoffs.size
 
   spec id = cutoffs.entry_list()[generation].key
   spec child = cutoffs.entry_list()[max(generation - 1, 0)].key
   claim every at: Time {
     was_restored_past_cutoff(branches, cutoffs, id, at)
-      == (was_sighted_past_cutoff(sightings, cutoffs, id, at)
+      == (was_joined_past_cutoff(pasts, branches, cutoffs, id, at)
         or (generation > 0
           and branches.get(child)?.fork is some(fork)
           and was_restored_past_cutoff(branches, cutoffs, child, min(at, fork.mark.at))))
@@ -313,13 +326,13 @@ proof fn divergence_carries_up(
 
   prove every mark: Mark {
     (was_restored_from(branches, id, mark) and is_past_cutoff(mark, id, cutoffs))
-      == ((has_sighting(sightings, id, mark) and is_past_cutoff(mark, id, cutoffs))
+      == ((restore_joins_at(pasts, branches, id, mark) and is_past_cutoff(mark, id, cutoffs))
         or (generation > 0
           and is_by_fork(mark.latest(), branches, child)
           and was_restored_from(branches, child, mark)
           and is_past_cutoff(mark, child, cutoffs)))
   } by {
-    restore_carries_up(sightings, pasts, branches, cutoffs, generation, mark)
+    restore_carries_up(pasts, branches, cutoffs, generation, mark)
     if generation > 0 {
       past_both_cutoffs_or_neither(pasts, branches, cutoffs, generation, mark)
     }
