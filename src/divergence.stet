@@ -2,8 +2,8 @@
 part proofs/divergence
 
 import ./instant { Time }
-import ./inventory { Backup, Branch, Fork, Inventory, Mark, has_backup_at }
-import ./lineage { Cutoffs, inherits_instant, is_lineage, was_restored_from }
+import ./inventory { Backup, Branch, Fork, Inventory, Mark, has_backup }
+import ./lineage { Cutoffs, inherits_instant, is_lineage, has_descendant_fork }
 import ./relatives { SharedPasts, are_shared_pasts, is_shared_fork }
 
 // An ancestor has no entry if it was never seen past its cutoff.
@@ -19,7 +19,9 @@ pub fn is_past_cutoff(mark: Mark, branch: Str, cutoffs: Cutoffs) -> Bool {
 
 pub spec fn was_past_cutoff(inventory: Inventory, cutoffs: Cutoffs, branch: Str, at: Time) -> Bool {
   any mark: Mark {
-    inventory.saw(branch, mark) and mark.latest() <= at and is_past_cutoff(mark, branch, cutoffs)
+    inventory.has_backup_or_descendant_fork(branch, mark)
+      and mark.latest() <= at
+      and is_past_cutoff(mark, branch, cutoffs)
   }
 }
 
@@ -63,7 +65,7 @@ fn shown_by_restores(
 
     proof divergence_carries_up(pasts, branches, cutoffs, generation)
     child = cutoffs.key_at(generation - 1)
-    if divergences.get(child) is some(first) and is_by_fork(first, branches, child) {
+    if divergences.get(child) is some(first) and is_no_later_than_fork(first, branches, child) {
       keep_earliest(edit divergences, cutoffs.key_at(generation), first)
     }
   }
@@ -71,7 +73,7 @@ fn shown_by_restores(
   divergences
 }
 
-fn is_by_fork(at: Time, branches: Map<Text, Branch>, id: Str) -> Bool {
+fn is_no_later_than_fork(at: Time, branches: Map<Text, Branch>, id: Str) -> Bool {
   branches.get(id)?.fork is some(fork) and at <= fork.mark.at
 }
 

@@ -63,7 +63,7 @@ fn check_families(seed: u64, count: Int) -> Set<Int> {
     snapshot = inventory.snapshots[0]
     for chosen, _ in inventory.branches {
       forks = forks_between(inventory, chosen, snapshot.branch) else continue
-      decision = restore.decide(inventory, chosen, instant.end_of_time) catch _ { continue }
+      decision = restore.decide(inventory, chosen, instant.end_of_9999) catch _ { continue }
       nearest = objections(inventory, snapshot, forks).min()
       is_past_a_fork = forks.any(fork => snapshot.end > fork.position)
       expect (decision is :unrecoverable(:no_snapshot, _))

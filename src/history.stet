@@ -7,7 +7,7 @@ import ./divergence { forks_agree, has_diverged, was_past_cutoff }
 import ./frontier { find_frontier, is_frontier_of, last_time_within, lowest_from }
 import ./instant { Instant, Time }
 import ./inventory { Backup, ByteCount, Invalid, Inventory, Mark, Position }
-import ./lineage { Cutoffs, is_lineage, keeps, keeps_instant }
+import ./lineage { Cutoffs, is_lineage, keeps_instant, keeps_position }
 import ./records { are_gathered, kept_forks, kept_marks }
 import ./relatives { SharedPasts, are_shared_pasts, find_shared_pasts, is_shared_fork }
 
@@ -49,7 +49,7 @@ pub spec fn is_kept_part(span: Span, log: Backup, cutoffs: Cutoffs) -> Bool {
 }
 
 pub spec fn is_kept_snapshot(snapshot: Backup, inventory: Inventory, cutoffs: Cutoffs) -> Bool {
-  keeps(cutoffs, snapshot.branch, snapshot.end)
+  keeps_position(cutoffs, snapshot.branch, snapshot.end)
     and not was_past_cutoff(inventory, cutoffs, snapshot.branch, snapshot.earliest())
 }
 
@@ -73,7 +73,7 @@ pub spec fn are_kept_spans(spans: [Span], inventory: Inventory, cutoffs: Cutoffs
     any log in inventory.logs { is_kept_part(span, log, cutoffs) }
   })
     and every log in inventory.logs {
-      if log.start < log.end and keeps(cutoffs, log.branch, log.start + 1) {
+      if log.start < log.end and keeps_position(cutoffs, log.branch, log.start + 1) {
         any span in spans { is_kept_part(span, log, cutoffs) }
       }
     }
@@ -84,9 +84,9 @@ pub spec fn are_kept_spans(spans: [Span], inventory: Inventory, cutoffs: Cutoffs
 pub spec fn are_kept_marks(marks: [Mark], inventory: Inventory, cutoffs: Cutoffs) -> Bool {
   are_gathered(marks, inventory, cutoffs) and every mark in marks {
     is_shared_fork(mark, inventory.branches, cutoffs) or any branch: Text {
-      inventory.records(branch, mark)
+      inventory.has_backup_or_own_fork(branch, mark)
         and keeps_instant(cutoffs, branch, mark.earliest())
-        and keeps(cutoffs, branch, mark.position)
+        and keeps_position(cutoffs, branch, mark.position)
     }
   }
 }

@@ -23,8 +23,11 @@ const margin = i128(max_error_ms) * nanos_per_ms
 pub type Time = distinct i128 where first_nano - margin <= i128(it) <= last_nano + margin
 pub type Instant = Time where first_nano <= i128(it) <= last_nano
 
-pub const end_of_time = Instant(last_nano)
-pub const forever = Time(last_nano + margin)
+// The last instant that can be read or written.
+pub const end_of_9999 = Instant(last_nano)
+
+// A bound that leaves nothing out, not even a backup at the end of 9999 with the largest error.
+pub const no_time_limit = Time(last_nano + margin)
 
 pub fn earliest(listed: Instant, error: TimeError) -> Time {
   claim i128(result) == i128(listed) - error * 1_000_000

@@ -46,7 +46,7 @@ test "other texts are malformed" {
 
 test "the first and last instants are read, and an offset can't go past them" {
   expect parse("0000-01-01T00:00:00Z").utc() == "0000-01-01T00:00:00Z"
-  expect parse("9999-12-31T23:59:59.999999999Z") == end_of_time
+  expect parse("9999-12-31T23:59:59.999999999Z") == end_of_9999
   expect parse("0000-01-01T00:00:00+00:01") fails :out_of_range
   expect parse("9999-12-31T23:59:59-00:01") fails :out_of_range
 }
@@ -96,7 +96,7 @@ test "a whole second isn't moved" {
 }
 
 test "nothing is rounded up into the year 10000" {
-  at = each(parse("9999-12-31T23:59:59.000000001Z"), end_of_time)
+  at = each(parse("9999-12-31T23:59:59.000000001Z"), end_of_9999)
   expect at.round_up(:whole_seconds) is none
   expect at.round_down(:whole_seconds).utc() == "9999-12-31T23:59:59Z"
 }

@@ -1,7 +1,7 @@
 // The backup inventory, and how it's read from JSON.
 import json { Json }
 import ./instant { Instant, Time, TimeError }
-import ./lineage { was_restored_from }
+import ./lineage { has_descendant_fork }
 
 // A place in the change log, between two changes.
 pub type Position = Int where it >= 0
@@ -40,25 +40,27 @@ pub fn Backup.latest(self) -> Time { @mark().latest() }
 
 pub data Inventory { branches: Map<Text, Branch>, snapshots: List<Backup>, logs: List<Backup> }
 
-// Whether the branch's fork, or one of its backups, says that it was at the mark.
-pub spec fn Inventory.records(self, branch: Str, mark: Mark) -> Bool {
-  has_fork_at(@branches, branch, mark)
-    or has_backup_at(@snapshots, branch, mark)
-    or has_backup_at(@logs, branch, mark)
+// Whether the mark is one of the branch's backups, or the fork that made the branch. A history's
+// marks are chosen from these.
+pub spec fn Inventory.has_backup_or_own_fork(self, branch: Str, mark: Mark) -> Bool {
+  has_own_fork(@branches, branch, mark)
+    or has_backup(@snapshots, branch, mark)
+    or has_backup(@logs, branch, mark)
 }
 
-// Whether one of the branch's backups, or a restore from it, says that it was at the mark.
-pub spec fn Inventory.saw(self, branch: Str, mark: Mark) -> Bool {
-  has_backup_at(@snapshots, branch, mark)
-    or has_backup_at(@logs, branch, mark)
-    or was_restored_from(@branches, branch, mark)
+// Whether the mark is one of the branch's backups, or a descendant's fork in the branch's past.
+// These are what can cast doubt on one of its snapshots.
+pub spec fn Inventory.has_backup_or_descendant_fork(self, branch: Str, mark: Mark) -> Bool {
+  has_backup(@snapshots, branch, mark)
+    or has_backup(@logs, branch, mark)
+    or has_descendant_fork(@branches, branch, mark)
 }
 
-pub spec fn has_fork_at(branches: Map<Text, Branch>, id: Str, mark: Mark) -> Bool {
+pub spec fn has_own_fork(branches: Map<Text, Branch>, id: Str, mark: Mark) -> Bool {
   branches.get(id) is some(branch) and branch.fork is some(fork) and fork.mark == mark
 }
 
-pub spec fn has_backup_at(backups: [Backup], branch: Str, mark: Mark) -> Bool {
+pub spec fn has_backup(backups: [Backup], branch: Str, mark: Mark) -> Bool {
   any backup in backups {
     backup.branch == branch
       and backup.finished_at == mark.at

@@ -12,10 +12,10 @@ pub data Cutoff { at: Time, position: Position }
 pub type Cutoffs = Map<Text, Cutoff>
 
 // The chosen branch keeps all of its own changes, and its own records whatever their errors.
-pub const no_cutoff = Cutoff { at: instant.forever, position: Int.max_value() }
+pub const no_cutoff = Cutoff { at: instant.no_time_limit, position: Int.max_value() }
 
 // Whether none of the branch's changes before this position was abandoned.
-pub spec fn keeps(cutoffs: Cutoffs, branch: Str, position: Int) -> Bool {
+pub spec fn keeps_position(cutoffs: Cutoffs, branch: Str, position: Int) -> Bool {
   cutoffs.get(branch) is some(cutoff) and position <= cutoff.position
 }
 
@@ -25,14 +25,14 @@ pub spec fn keeps_instant(cutoffs: Cutoffs, branch: Str, at: Time) -> Bool {
 }
 
 // These four say what a branch inherited from the forks alone, and know nothing of cutoffs. Each
-// looks at `generations` branches at most, so that it ends even in a circle of forks.
+// looks at `max_generations` branches at most, so that it ends even in a circle of forks.
 
 // Whether the branch and its ancestors are all listed, back to one that no restore made.
-pub spec fn has_root(branches: Map<Text, Branch>, id: Str, generations: Int) -> Bool {
-  if generations <= 0 { return false }
+pub spec fn has_root(branches: Map<Text, Branch>, id: Str, max_generations: Int) -> Bool {
+  if max_generations <= 0 { return false }
   branch = branches.get(id) else return false
   fork = branch.fork else return true
-  has_root(branches, fork.parent, generations - 1)
+  has_root(branches, fork.parent, max_generations - 1)
 }
 
 // Whether `id` is the heir or an ancestor, and no restore in between went to before the position.
@@ -41,14 +41,14 @@ pub spec fn inherits_position(
   heir: Str,
   id: Str,
   position: Int,
-  generations: Int,
+  max_generations: Int,
 ) -> Bool {
-  if generations <= 0 { return false }
+  if max_generations <= 0 { return false }
   if id == heir { return true }
   branches.get(heir) is some(branch)
     and branch.fork is some(fork)
     and position <= fork.mark.position
-    and inherits_position(branches, fork.parent, id, position, generations - 1)
+    and inherits_position(branches, fork.parent, id, position, max_generations - 1)
 }
 
 // Whether `id` is the heir or an ancestor, and no restore in between went to before the instant.
@@ -57,14 +57,14 @@ pub spec fn inherits_instant(
   heir: Str,
   id: Str,
   at: Time,
-  generations: Int,
+  max_generations: Int,
 ) -> Bool {
-  if generations <= 0 { return false }
+  if max_generations <= 0 { return false }
   if id == heir { return true }
   branches.get(heir) is some(branch)
     and branch.fork is some(fork)
     and at <= fork.mark.at
-    and inherits_instant(branches, fork.parent, id, at, generations - 1)
+    and inherits_instant(branches, fork.parent, id, at, max_generations - 1)
 }
 
 // Whether `id` and the chosen branch inherited all of their past until the instant from one branch.
@@ -73,19 +73,19 @@ pub spec fn shares_instant(
   chosen: Str,
   id: Str,
   at: Time,
-  generations: Int,
+  max_generations: Int,
 ) -> Bool {
-  if generations <= 0 { return false }
+  if max_generations <= 0 { return false }
   if inherits_instant(branches, chosen, id, at, branches.size) { return true }
   branches.get(id) is some(branch)
     and branch.fork is some(fork)
     and at <= fork.mark.at
-    and shares_instant(branches, chosen, fork.parent, at, generations - 1)
+    and shares_instant(branches, chosen, fork.parent, at, max_generations - 1)
 }
 
 // Whether a restore went back to the mark in this branch's past, from the branch itself or from a
 // descendant that had inherited that instant.
-pub spec fn was_restored_from(branches: Map<Text, Branch>, id: Str, mark: Mark) -> Bool {
+pub spec fn has_descendant_fork(branches: Map<Text, Branch>, id: Str, mark: Mark) -> Bool {
   any _, branch in branches {
     branch.fork is some(fork)
       and fork.mark == mark

@@ -2,7 +2,7 @@
 import ./history { History, Span }
 import ./instant { Instant, Precision }
 import ./inventory { Backup, Position }
-import ./plan { is_recoverable, reaches }
+import ./plan { is_recoverable, can_roll_forward }
 import ./routes { holds, is_covered }
 
 pub data Nearest { before: Instant?, after: Instant? }
@@ -72,7 +72,8 @@ fn window_of(snapshot: Backup, history: History, runs: [Run]) -> Window? {
   proved require are_runs_of(runs, history.spans)
   claim if result is some(window) { window.first <= window.last }
   claim every at: Instant {
-    reaches(snapshot, history, at) == (result is some(window) and window.first <= at <= window.last)
+    can_roll_forward(snapshot, history, at)
+      == (result is some(window) and window.first <= at <= window.last)
   }
 
   last = try history.last_instant_covered(furthest_from(snapshot.start, runs))

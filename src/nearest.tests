@@ -79,6 +79,6 @@ test "a stretch that only touches a whole second offers it" {
 }
 
 test "the last second of 9999 has no whole second after it" {
-  inventory = restorable_in([(instant.parse("9999-12-31T23:59:59.5Z"), instant.end_of_time)])
+  inventory = restorable_in([(instant.parse("9999-12-31T23:59:59.5Z"), instant.end_of_9999)])
   expect nearest_on(inventory, "main", 0, :whole_seconds) == (none, none)
 }

@@ -27,14 +27,14 @@ pub spec fn is_sound(snapshot: Backup, steps: [Span], history: History, target: 
 }
 
 // Whether the snapshot finished in time, and no change is missing from there to the target.
-pub spec fn reaches(snapshot: Backup, history: History, target: Instant) -> Bool {
+pub spec fn can_roll_forward(snapshot: Backup, history: History, target: Instant) -> Bool {
   snapshot.latest() <= target
     and history.position_covering(target) is some(goal)
     and is_covered(history.spans, snapshot.start, goal)
 }
 
 pub spec fn is_recoverable(history: History, target: Instant) -> Bool {
-  any snapshot in history.snapshots { reaches(snapshot, history, target) }
+  any snapshot in history.snapshots { can_roll_forward(snapshot, history, target) }
 }
 
 // Fewer bytes are better, and of two plans that read as many, the one whose snapshot is listed as

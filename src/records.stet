@@ -1,6 +1,6 @@
 // Finds which of the inventory's forks and backups are records of the chosen branch's history.
-import ./inventory { Backup, Branch, Inventory, Mark, has_backup_at, has_fork_at }
-import ./lineage { Cutoffs, is_lineage, keeps, keeps_instant }
+import ./inventory { Backup, Branch, Inventory, Mark, has_backup, has_own_fork }
+import ./lineage { Cutoffs, is_lineage, keeps_instant, keeps_position }
 import ./relatives { SharedPasts, are_shared_pasts, is_shared, is_shared_fork }
 
 // The forks that are records of the history, by the branch that each one made.
@@ -10,9 +10,9 @@ pub type Forks = Map<Text, Mark>
 // next change.
 pub spec fn bears_on(inventory: Inventory, cutoffs: Cutoffs, mark: Mark) -> Bool {
   is_shared_fork(mark, inventory.branches, cutoffs) or any branch: Text {
-    inventory.records(branch, mark)
+    inventory.has_backup_or_own_fork(branch, mark)
       and (keeps_instant(cutoffs, branch, mark.latest())
-        or keeps(cutoffs, branch, mark.position + 1))
+        or keeps_position(cutoffs, branch, mark.position + 1))
   }
 }
 
@@ -24,7 +24,7 @@ pub spec fn are_kept_forks(forks: Forks, branches: Map<Text, Branch>, cutoffs: C
   every mark: Mark {
     (any _, fork in forks { fork == mark })
       == (is_shared_fork(mark, branches, cutoffs) or any id: Text {
-        has_fork_at(branches, id, mark) and is_kept(mark, id, cutoffs)
+        has_own_fork(branches, id, mark) and is_kept(mark, id, cutoffs)
       })
   }
 }
@@ -48,12 +48,12 @@ fn is_kept_fork(mark: Mark, branch: Str, cutoffs: Cutoffs, pasts: SharedPasts) -
 pub fn kept_forks(branches: Map<Text, Branch>, cutoffs: Cutoffs, pasts: SharedPasts) -> Forks {
   proved require is_lineage(cutoffs, branches), are_shared_pasts(pasts, branches, cutoffs)
   claim are_kept_forks(result, branches, cutoffs)
-  claim every id, mark in result { has_fork_at(branches, id, mark) }
+  claim every id, mark in result { has_own_fork(branches, id, mark) }
 
   var forks = Map<Text, Mark>()
   for id, branch in branches {
     invariant every kept, mark in forks {
-      has_fork_at(branches, kept, mark) and is_kept_fork(mark, kept, cutoffs, pasts)
+      has_own_fork(branches, kept, mark) and is_kept_fork(mark, kept, cutoffs, pasts)
     }
 
     invariant every done, listed in branches {
@@ -96,7 +96,7 @@ fn gather_marks(inventory: Inventory, cutoffs: Cutoffs, forks: Forks) -> List<Ma
 fn backup_marks(backups: [Backup], cutoffs: Cutoffs) -> List<Mark> {
   claim every mark in result {
     any backup in backups {
-      has_backup_at(backups, backup.branch, mark) and is_kept(mark, backup.branch, cutoffs)
+      has_backup(backups, backup.branch, mark) and is_kept(mark, backup.branch, cutoffs)
     }
   }
 

@@ -3,7 +3,7 @@
 part proofs/relatives
 
 import ./instant { Time }
-import ./inventory { Branch, Mark, has_fork_at }
+import ./inventory { Branch, Mark, has_own_fork }
 import ./lineage { Cutoffs, is_lineage, shares_instant }
 
 // A relative's nearest ancestor that has a cutoff, which may be itself, and the instant until which
@@ -16,7 +16,7 @@ data Child { id: Text, restored_to: Time }
 // Whether the mark is a fork in the past of the branch whose cutoffs these are.
 pub spec fn is_shared_fork(mark: Mark, branches: Map<Text, Branch>, cutoffs: Cutoffs) -> Bool {
   cutoffs.size > 0 and any id: Text {
-    has_fork_at(branches, id, mark)
+    has_own_fork(branches, id, mark)
       and shares_instant(branches, cutoffs.entry_list()[0].key, id, mark.at, branches.size)
   }
 }
@@ -35,7 +35,7 @@ pub fn find_shared_pasts(branches: Map<Text, Branch>, cutoffs: Cutoffs) -> Share
 
   children = children_by_parent(branches)
   var pasts = Map.of(cutoffs.entry_list(), cutoff => {
-    (cutoff.key, SharedPast { ancestor: cutoff.key, until: instant.forever })
+    (cutoff.key, SharedPast { ancestor: cutoff.key, until: instant.no_time_limit })
   })
 
   var visited = 0

@@ -11,8 +11,8 @@ test "a plan may read as many bytes as an inventory can list" {
 
 test "the last position can be reached, at the last instant" {
   var inventory = forked_inventory()
-  inventory.logs.push(backup("retry/last", 350, Int.max_value(), at: instant.end_of_time))
-  expect decide(inventory, "retry", instant.end_of_time) is :planned(found)
+  inventory.logs.push(backup("retry/last", 350, Int.max_value(), at: instant.end_of_9999))
+  expect decide(inventory, "retry", instant.end_of_9999) is :planned(found)
     and found.steps.last()?.end == Int.max_value()
 }
 
@@ -115,14 +115,14 @@ const day_ms = 86_400_000
 
 test "a branch's own record counts, even at the last position and with a latest after 9999" {
   var inventory = forked_inventory()
-  last = backup("retry/last", 350, Int.max_value(), at: instant.end_of_time)
+  last = backup("retry/last", 350, Int.max_value(), at: instant.end_of_9999)
   inventory.logs.push(off_by(day_ms, last))
-  expect decide(inventory, "retry", instant.end_of_time) is :unrecoverable(:not_archived, offered)
+  expect decide(inventory, "retry", instant.end_of_9999) is :unrecoverable(:not_archived, offered)
     and offered.before?.utc() == "9999-12-30T23:59:59.999999999Z"
 }
 
 test "no instant outside the years 0 to 9999 is offered" {
-  at = each(instant.parse("0000-01-01T00:00:00Z"), instant.end_of_time)
+  at = each(instant.parse("0000-01-01T00:00:00Z"), instant.end_of_9999)
   snapshot = off_by(day_ms, backup("main/s", 0, 0, at))
   inventory = Inventory { branches: Map.of_pairs([root("main")]), snapshots: [snapshot], logs: [] }
   expect decide(inventory, "main", at)

@@ -3,7 +3,7 @@
 import ./contradiction { agree }
 import ./history { Span }
 import ./instant { Instant, Time }
-import ./inventory { Backup, Inventory, Mark, Position, has_fork_at }
+import ./inventory { Backup, Inventory, Mark, Position, has_own_fork }
 import ./lineage { has_root, inherits_instant, inherits_position, shares_instant }
 import ./routes { end_of }
 
@@ -21,9 +21,9 @@ pub spec fn Past.has_instant(self, branch: Str, at: Time) -> Bool {
 }
 
 // Whether a restore went back to this mark in the chosen branch's past, whichever branch it made.
-pub spec fn Past.was_restored_to(self, mark: Mark) -> Bool {
+pub spec fn Past.has_shared_fork(self, mark: Mark) -> Bool {
   any branch: Text {
-    has_fork_at(@inventory.branches, branch, mark)
+    has_own_fork(@inventory.branches, branch, mark)
       and shares_instant(@inventory.branches, @chosen, branch, mark.at, @inventory.branches.size)
   }
 }
@@ -31,8 +31,8 @@ pub spec fn Past.was_restored_to(self, mark: Mark) -> Bool {
 // Whether the mark is a record of the history: its latest, or the change that follows it, is in the
 // chosen branch's past.
 pub spec fn Past.has_mark(self, mark: Mark) -> Bool {
-  @was_restored_to(mark) or any branch: Text {
-    @inventory.records(branch, mark)
+  @has_shared_fork(mark) or any branch: Text {
+    @inventory.has_backup_or_own_fork(branch, mark)
       and (@has_instant(branch, mark.latest()) or @has_position(branch, mark.position + 1))
   }
 }
@@ -50,7 +50,7 @@ pub spec fn Past.is_goal(self, goal: Int, target: Instant) -> Bool {
 // Whether the branch is known to have made an abandoned change by this instant.
 pub spec fn Past.had_diverged(self, branch: Str, at: Time) -> Bool {
   any mark: Mark {
-    @inventory.saw(branch, mark)
+    @inventory.has_backup_or_descendant_fork(branch, mark)
       and mark.latest() <= at
       and not @has_position(branch, mark.position)
   }

@@ -4,7 +4,7 @@ part proofs/truth
 
 import ./contradiction { agree }
 import ./instant { Instant, Precision, Time }
-import ./inventory { Backup, Branch, Inventory, Mark, has_fork_at }
+import ./inventory { Backup, Branch, Inventory, Mark, has_own_fork }
 import ./lineage { has_root, inherits_instant, inherits_position, shares_instant }
 import ./restore { decide }
 import ./routes { end_of }
@@ -101,13 +101,13 @@ pub proof fn a_true_snapshot_is_not_passed_over(truth: Truth, past: Past, snapsh
 
   spec branches = past.inventory.branches
   prove every mark: Mark {
-    if past.inventory.saw(snapshot.branch, mark)
+    if past.inventory.has_backup_or_descendant_fork(snapshot.branch, mark)
         and mark.latest() <= snapshot.earliest()
         and past.has_position(snapshot.branch, snapshot.end) {
       past.has_position(snapshot.branch, mark.position)
     }
   } by {
-    sighting_is_true(truth, past.inventory, snapshot.branch, mark)
+    backup_or_descendant_fork_is_true(truth, past.inventory, snapshot.branch, mark)
     inherits_lower(
       branches, past.chosen, snapshot.branch, mark.position, snapshot.end, branches.size,
     )

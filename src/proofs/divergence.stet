@@ -22,7 +22,7 @@ spec fn was_restored_past_cutoff(
   at: Time,
 ) -> Bool {
   any mark: Mark {
-    was_restored_from(branches, id, mark)
+    has_descendant_fork(branches, id, mark)
       and mark.latest() <= at
       and is_past_cutoff(mark, id, cutoffs)
   }
@@ -30,7 +30,7 @@ spec fn was_restored_past_cutoff(
 
 spec fn was_backed_up_past_cutoff(backups: [Backup], cutoffs: Cutoffs, id: Str, at: Time) -> Bool {
   any mark: Mark {
-    has_backup_at(backups, id, mark) and mark.latest() <= at and is_past_cutoff(mark, id, cutoffs)
+    has_backup(backups, id, mark) and mark.latest() <= at and is_past_cutoff(mark, id, cutoffs)
   }
 }
 
@@ -102,7 +102,7 @@ spec fn is_carried_below(
 }
 
 // Whether the instant goes up from the branch to the lineage, and on up to this generation.
-spec fn reaches(
+spec fn goes_up_to(
   pasts: SharedPasts,
   branches: Map<Text, Branch>,
   cutoffs: Cutoffs,
@@ -114,31 +114,39 @@ spec fn reaches(
     and at <= past.until
     and cutoffs.position(past.ancestor) is some(nearest)
     and nearest <= generation < cutoffs.size
-    and every i in nearest..generation { is_by_fork(at, branches, cutoffs.entry_list()[i].key) }
+    and every i in nearest..generation {
+      is_no_later_than_fork(at, branches, cutoffs.entry_list()[i].key)
+    }
 }
 
-proof fn heir_reaches(
+proof fn an_heir_goes_up(
   pasts: SharedPasts,
   branches: Map<Text, Branch>,
   cutoffs: Cutoffs,
   id: Str,
   generation: Int,
   at: Time,
-  limit: Int,
+  max_generations: Int,
 ) {
   require is_lineage(cutoffs, branches), are_shared_pasts(pasts, branches, cutoffs)
   require 0 <= generation < cutoffs.size
-  claim if inherits_instant(branches, id, cutoffs.entry_list()[generation].key, at, limit) {
-    reaches(pasts, branches, cutoffs, id, generation, at)
+  claim if inherits_instant(
+    branches,
+    id,
+    cutoffs.entry_list()[generation].key,
+    at,
+    max_generations,
+  ) {
+    goes_up_to(pasts, branches, cutoffs, id, generation, at)
   }
 
-  reaches_by_parent(pasts, branches, cutoffs, id, generation, at)
-  if limit > 0 and branches.get(id)?.fork is some(fork) {
-    heir_reaches(pasts, branches, cutoffs, fork.parent, generation, at, limit - 1)
+  goes_up_by_parent(pasts, branches, cutoffs, id, generation, at)
+  if max_generations > 0 and branches.get(id)?.fork is some(fork) {
+    an_heir_goes_up(pasts, branches, cutoffs, fork.parent, generation, at, max_generations - 1)
   }
 }
 
-proof fn reaches_by_parent(
+proof fn goes_up_by_parent(
   pasts: SharedPasts,
   branches: Map<Text, Branch>,
   cutoffs: Cutoffs,
@@ -148,35 +156,35 @@ proof fn reaches_by_parent(
 ) {
   require is_lineage(cutoffs, branches), are_shared_pasts(pasts, branches, cutoffs)
   require 0 <= generation < cutoffs.size
-  claim reaches(pasts, branches, cutoffs, id, generation, at)
+  claim goes_up_to(pasts, branches, cutoffs, id, generation, at)
       == (id == cutoffs.entry_list()[generation].key
         or (branches.get(id)?.fork is some(fork)
           and at <= fork.mark.at
-          and reaches(pasts, branches, cutoffs, fork.parent, generation, at))) by {
+          and goes_up_to(pasts, branches, cutoffs, fork.parent, generation, at))) by {
     cases cutoffs.has(id)
   }
 }
 
-proof fn only_an_heir_reaches(
+proof fn only_an_heir_goes_up(
   pasts: SharedPasts,
   branches: Map<Text, Branch>,
   cutoffs: Cutoffs,
   id: Str,
   generation: Int,
   at: Time,
-  limit: Int,
+  max_generations: Int,
 ) {
   require is_lineage(cutoffs, branches), are_shared_pasts(pasts, branches, cutoffs)
   require 0 <= generation < cutoffs.size
-  claim if reaches(pasts, branches, cutoffs, id, generation, at)
+  claim if goes_up_to(pasts, branches, cutoffs, id, generation, at)
       and pasts.position(id) is some(index)
-      and limit > (if index < cutoffs.size { generation - index } else { index }) {
-    inherits_instant(branches, id, cutoffs.entry_list()[generation].key, at, limit)
+      and max_generations > (if index < cutoffs.size { generation - index } else { index }) {
+    inherits_instant(branches, id, cutoffs.entry_list()[generation].key, at, max_generations)
   }
 
-  reaches_by_parent(pasts, branches, cutoffs, id, generation, at)
-  if limit > 0 and branches.get(id)?.fork is some(fork) {
-    only_an_heir_reaches(pasts, branches, cutoffs, fork.parent, generation, at, limit - 1)
+  goes_up_by_parent(pasts, branches, cutoffs, id, generation, at)
+  if max_generations > 0 and branches.get(id)?.fork is some(fork) {
+    only_an_heir_goes_up(pasts, branches, cutoffs, fork.parent, generation, at, max_generations - 1)
   }
 }
 
@@ -197,15 +205,15 @@ proof fn instants_carry_up(
   claim inherits_instant(branches, id, entries[generation].key, at, branches.size)
     == (joins_at(pasts, id, entries[generation].key, at)
       or (generation > 0
-        and is_by_fork(at, branches, entries[generation - 1].key)
+        and is_no_later_than_fork(at, branches, entries[generation - 1].key)
         and inherits_instant(branches, id, entries[generation - 1].key, at, branches.size)))
 
   relatives.all_are_branches(pasts, branches, cutoffs)
-  heir_reaches(pasts, branches, cutoffs, id, generation, at, branches.size)
-  only_an_heir_reaches(pasts, branches, cutoffs, id, generation, at, branches.size)
+  an_heir_goes_up(pasts, branches, cutoffs, id, generation, at, branches.size)
+  only_an_heir_goes_up(pasts, branches, cutoffs, id, generation, at, branches.size)
   if generation > 0 {
-    heir_reaches(pasts, branches, cutoffs, id, generation - 1, at, branches.size)
-    only_an_heir_reaches(pasts, branches, cutoffs, id, generation - 1, at, branches.size)
+    an_heir_goes_up(pasts, branches, cutoffs, id, generation - 1, at, branches.size)
+    only_an_heir_goes_up(pasts, branches, cutoffs, id, generation - 1, at, branches.size)
   }
 }
 
@@ -215,15 +223,15 @@ proof fn heirs_share(
   id: Str,
   ancestor: Str,
   at: Time,
-  limit: Int,
+  max_generations: Int,
 ) {
   claim if inherits_instant(branches, chosen, ancestor, at, branches.size)
-      and inherits_instant(branches, id, ancestor, at, limit) {
-    lineage.shares_instant(branches, chosen, id, at, limit)
+      and inherits_instant(branches, id, ancestor, at, max_generations) {
+    lineage.shares_instant(branches, chosen, id, at, max_generations)
   }
 
-  if limit > 0 and branches.get(id)?.fork is some(fork) {
-    heirs_share(branches, chosen, fork.parent, ancestor, at, limit - 1)
+  if max_generations > 0 and branches.get(id)?.fork is some(fork) {
+    heirs_share(branches, chosen, fork.parent, ancestor, at, max_generations - 1)
   }
 }
 
@@ -236,7 +244,7 @@ proof fn early_restore_is_shared(
 ) {
   require is_lineage(cutoffs, branches), are_shared_pasts(pasts, branches, cutoffs)
   require cutoffs.get(ancestor) is some(cutoff) and mark.at <= cutoff.at
-  claim if was_restored_from(branches, ancestor, mark) { is_shared_fork(mark, branches, cutoffs) }
+  claim if has_descendant_fork(branches, ancestor, mark) { is_shared_fork(mark, branches, cutoffs) }
 
   spec chosen = cutoffs.entry_list()[0].key
   lineage.cutoffs_are_exact(cutoffs, branches, chosen, ancestor, 0, mark.at)
@@ -264,17 +272,17 @@ proof fn restore_carries_up(
   require 0 <= generation < cutoffs.size
 
   spec entries = cutoffs.entry_list()
-  claim was_restored_from(branches, entries[generation].key, mark)
+  claim has_descendant_fork(branches, entries[generation].key, mark)
     == (restore_joins_at(pasts, branches, entries[generation].key, mark)
       or (generation > 0
-        and is_by_fork(mark.at, branches, entries[generation - 1].key)
-        and was_restored_from(branches, entries[generation - 1].key, mark)))
+        and is_no_later_than_fork(mark.at, branches, entries[generation - 1].key)
+        and has_descendant_fork(branches, entries[generation - 1].key, mark)))
 
   prove every id: Text {
     inherits_instant(branches, id, entries[generation].key, mark.at, branches.size)
       == (joins_at(pasts, id, entries[generation].key, mark.at)
         or (generation > 0
-          and is_by_fork(mark.at, branches, entries[generation - 1].key)
+          and is_no_later_than_fork(mark.at, branches, entries[generation - 1].key)
           and inherits_instant(branches, id, entries[generation - 1].key, mark.at, branches.size)))
   } by {
     instants_carry_up(pasts, branches, cutoffs, id, generation, mark.at)
@@ -292,8 +300,8 @@ proof fn past_both_cutoffs_or_neither(
   require forks_agree(branches, cutoffs), 0 < generation < cutoffs.size
 
   spec child = cutoffs.entry_list()[generation - 1]
-  claim if was_restored_from(branches, child.key, mark)
-      and is_by_fork(mark.at, branches, child.key) {
+  claim if has_descendant_fork(branches, child.key, mark)
+      and is_no_later_than_fork(mark.at, branches, child.key) {
     is_past_cutoff(mark, child.key, cutoffs)
       == is_past_cutoff(mark, cutoffs.entry_list()[generation].key, cutoffs)
   }
@@ -325,11 +333,11 @@ proof fn divergence_carries_up(
   }
 
   prove every mark: Mark {
-    (was_restored_from(branches, id, mark) and is_past_cutoff(mark, id, cutoffs))
+    (has_descendant_fork(branches, id, mark) and is_past_cutoff(mark, id, cutoffs))
       == ((restore_joins_at(pasts, branches, id, mark) and is_past_cutoff(mark, id, cutoffs))
         or (generation > 0
-          and is_by_fork(mark.latest(), branches, child)
-          and was_restored_from(branches, child, mark)
+          and is_no_later_than_fork(mark.latest(), branches, child)
+          and has_descendant_fork(branches, child, mark)
           and is_past_cutoff(mark, child, cutoffs)))
   } by {
     restore_carries_up(pasts, branches, cutoffs, generation, mark)

@@ -22,7 +22,7 @@ proof fn kept_forks_agree(marks: [Mark], inventory: Inventory, cutoffs: Cutoffs)
   cutoffs_are_marked(marks, inventory, cutoffs)
   prove every id, cutoff in cutoffs {
     if inventory.branches.get(id)?.fork is some(fork) and fork.mark.position < cutoff.position {
-      inventory.records(id, fork.mark) and marks.has(fork.mark)
+      inventory.has_backup_or_own_fork(id, fork.mark) and marks.has(fork.mark)
     }
   }
 }
@@ -44,9 +44,9 @@ proof fn snapshot_is_reached(
 ) {
   require is_lineage(cutoffs, inventory.branches)
   require all_agree(marks), are_gathered(marks, inventory, cutoffs)
-  require inventory.snapshots.has(snapshot), keeps(cutoffs, snapshot.branch, snapshot.end)
+  require inventory.snapshots.has(snapshot), keeps_position(cutoffs, snapshot.branch, snapshot.end)
   claim has_reached(marks, snapshot.end, snapshot.latest())
 
   cutoffs_are_marked(marks, inventory, cutoffs)
-  prove inventory.records(snapshot.branch, snapshot.mark())
+  prove inventory.has_backup_or_own_fork(snapshot.branch, snapshot.mark())
 }

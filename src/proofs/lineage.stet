@@ -59,17 +59,17 @@ proof fn circle_has_no_root(
   cutoffs: Cutoffs,
   branches: Map<Text, Branch>,
   id: Str,
-  generations: Int,
+  max_generations: Int,
 ) {
   require cutoffs.has(id)
   require every child, _ in cutoffs {
     branches.get(child) is some(branch) and branch.fork is some(fork) and cutoffs.has(fork.parent)
   }
 
-  claim not has_root(branches, id, generations)
+  claim not has_root(branches, id, max_generations)
 
-  if generations > 0 and branches.get(id) is some(branch) and branch.fork is some(fork) {
-    circle_has_no_root(cutoffs, branches, fork.parent, generations - 1)
+  if max_generations > 0 and branches.get(id) is some(branch) and branch.fork is some(fork) {
+    circle_has_no_root(cutoffs, branches, fork.parent, max_generations - 1)
   }
 }
 

@@ -12,7 +12,7 @@ spec fn starts_with(pasts: SharedPasts, cutoffs: Cutoffs) -> Bool {
   pasts.size >= cutoffs.size and every i in 0..cutoffs.size {
     pasts.entry_list()[i].key == cutoffs.entry_list()[i].key
       and pasts.entry_list()[i].value
-        == SharedPast { ancestor: cutoffs.entry_list()[i].key, until: instant.forever }
+        == SharedPast { ancestor: cutoffs.entry_list()[i].key, until: instant.no_time_limit }
   }
 }
 
@@ -72,23 +72,23 @@ proof fn entry_is_shared(
   cutoffs: Cutoffs,
   index: Int,
   at: Time,
-  generations: Int,
+  max_generations: Int,
 ) {
   require is_lineage(cutoffs, branches), grew_from(pasts, cutoffs, branches)
-  require 0 <= index < pasts.size, index < generations
+  require 0 <= index < pasts.size, index < max_generations
   decreases index
 
   spec chosen = cutoffs.entry_list()[0].key
   spec entry = pasts.entry_list()[index]
   claim if is_shared(pasts, cutoffs, entry.key, at) {
-    shares_instant(branches, chosen, entry.key, at, generations)
+    shares_instant(branches, chosen, entry.key, at, max_generations)
   }
 
   if index < cutoffs.size {
     lineage.cutoffs_are_exact(cutoffs, branches, chosen, entry.key, 0, at)
   } else if branches.get(entry.key)?.fork is some(fork)
       and pasts.position(fork.parent) is some(parent) {
-    entry_is_shared(pasts, branches, cutoffs, parent, at, generations - 1)
+    entry_is_shared(pasts, branches, cutoffs, parent, at, max_generations - 1)
   }
 }
 
@@ -98,17 +98,17 @@ pub proof fn none_is_missed(
   cutoffs: Cutoffs,
   id: Str,
   at: Time,
-  generations: Int,
+  max_generations: Int,
 ) {
   require is_lineage(cutoffs, branches), are_shared_pasts(pasts, branches, cutoffs)
 
   spec chosen = cutoffs.entry_list()[0].key
-  claim if shares_instant(branches, chosen, id, at, generations) {
+  claim if shares_instant(branches, chosen, id, at, max_generations) {
     is_shared(pasts, cutoffs, id, at)
   }
 
   lineage.cutoffs_are_exact(cutoffs, branches, chosen, id, 0, at)
-  if generations > 0 and branches.get(id)?.fork is some(fork) {
-    none_is_missed(pasts, branches, cutoffs, fork.parent, at, generations - 1)
+  if max_generations > 0 and branches.get(id)?.fork is some(fork) {
+    none_is_missed(pasts, branches, cutoffs, fork.parent, at, max_generations - 1)
   }
 }

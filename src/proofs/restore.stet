@@ -18,11 +18,11 @@ proof fn same_positions(past: Past, cutoffs: Cutoffs, branch: Str, position: Int
 
   about is_cut_by(past, cutoffs), past.has_position(branch, position)
   claim past.has_position(branch, position)
-    == (branch == past.chosen or lineage.keeps(cutoffs, branch, position))
+    == (branch == past.chosen or lineage.keeps_position(cutoffs, branch, position))
   claim cutoffs.get(past.chosen) == lineage.no_cutoff
 
   lineage.cutoffs_are_exact(
-    cutoffs, past.inventory.branches, past.chosen, branch, position, instant.end_of_time,
+    cutoffs, past.inventory.branches, past.chosen, branch, position, instant.end_of_9999,
   )
 }
 

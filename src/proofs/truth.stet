@@ -12,7 +12,7 @@ proof fn record_is_true(truth: Truth, past: Past, mark: Mark) {
 
   spec branches = past.inventory.branches
   prove every id: Text {
-    if past.inventory.records(id, mark)
+    if past.inventory.has_backup_or_own_fork(id, mark)
         and (past.has_instant(id, mark.latest()) or past.has_position(id, mark.position + 1)) {
       truth.was_at(past.chosen, mark)
     }
@@ -22,7 +22,7 @@ proof fn record_is_true(truth: Truth, past: Past, mark: Mark) {
   }
 
   prove every id: Text {
-    if has_fork_at(branches, id, mark)
+    if has_own_fork(branches, id, mark)
         and shares_instant(branches, past.chosen, id, mark.at, branches.size) {
       truth.was_at(past.chosen, mark)
     }
@@ -59,17 +59,17 @@ proof fn same_until(
   heir: Str,
   id: Str,
   until: Time,
-  generations: Int,
+  max_generations: Int,
 ) {
   require truth.has_forks(branches)
-  claim if inherits_instant(branches, heir, id, until, generations) {
+  claim if inherits_instant(branches, heir, id, until, max_generations) {
     every at: Time {
       if at <= until { truth.position(heir, at) == truth.position(id, at) }
     }
   }
 
-  if generations > 0 and branches.get(heir)?.fork is some(fork) {
-    same_until(truth, branches, fork.parent, id, until, generations - 1)
+  if max_generations > 0 and branches.get(heir)?.fork is some(fork) {
+    same_until(truth, branches, fork.parent, id, until, max_generations - 1)
   }
 }
 
@@ -80,16 +80,16 @@ proof fn same_below(
   heir: Str,
   id: Str,
   position: Int,
-  generations: Int,
+  max_generations: Int,
 ) {
   require truth.has_forks(branches)
   claim every at: Time {
-    if inherits_position(branches, heir, id, position, generations) {
+    if inherits_position(branches, heir, id, position, max_generations) {
       min(truth.position(heir, at), position) == min(truth.position(id, at), position)
     }
   } by {
-    if generations > 0 and branches.get(heir)?.fork is some(fork) {
-      same_below(truth, branches, fork.parent, id, position, generations - 1)
+    if max_generations > 0 and branches.get(heir)?.fork is some(fork) {
+      same_below(truth, branches, fork.parent, id, position, max_generations - 1)
     }
   }
 }
@@ -100,22 +100,27 @@ proof fn same_if_shared(
   chosen: Str,
   id: Str,
   at: Time,
-  generations: Int,
+  max_generations: Int,
 ) {
   require truth.has_forks(branches)
-  claim if shares_instant(branches, chosen, id, at, generations) {
+  claim if shares_instant(branches, chosen, id, at, max_generations) {
     truth.position(chosen, at) == truth.position(id, at)
   }
 
   same_until(truth, branches, chosen, id, at, branches.size)
-  if generations > 0 and branches.get(id)?.fork is some(fork) {
-    same_if_shared(truth, branches, chosen, fork.parent, at, generations - 1)
+  if max_generations > 0 and branches.get(id)?.fork is some(fork) {
+    same_if_shared(truth, branches, chosen, fork.parent, at, max_generations - 1)
   }
 }
 
-proof fn sighting_is_true(truth: Truth, inventory: Inventory, branch: Str, mark: Mark) {
+proof fn backup_or_descendant_fork_is_true(
+  truth: Truth,
+  inventory: Inventory,
+  branch: Str,
+  mark: Mark,
+) {
   require truth.bears_out(inventory)
-  claim if inventory.saw(branch, mark) { truth.was_at(branch, mark) }
+  claim if inventory.has_backup_or_descendant_fork(branch, mark) { truth.was_at(branch, mark) }
 
   spec branches = inventory.branches
   prove every heir: Text {
@@ -133,13 +138,13 @@ proof fn inherits_lower(
   id: Str,
   lower: Int,
   position: Int,
-  generations: Int,
+  max_generations: Int,
 ) {
-  claim if lower <= position and inherits_position(branches, heir, id, position, generations) {
-    inherits_position(branches, heir, id, lower, generations)
+  claim if lower <= position and inherits_position(branches, heir, id, position, max_generations) {
+    inherits_position(branches, heir, id, lower, max_generations)
   }
 
-  if generations > 0 and branches.get(heir)?.fork is some(fork) {
-    inherits_lower(branches, fork.parent, id, lower, position, generations - 1)
+  if max_generations > 0 and branches.get(heir)?.fork is some(fork) {
+    inherits_lower(branches, fork.parent, id, lower, position, max_generations - 1)
   }
 }
