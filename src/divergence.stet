@@ -2,7 +2,7 @@
 part proofs/divergence
 
 import ./instant { Time }
-import ./inventory { Backup, Branch, Fork, Inventory, Mark, has_backup }
+import ./inventory { Backup, Branch, Fork, Inventory, Record, has_backup }
 import ./lineage { Cutoffs, inherits_instant, is_lineage, has_descendant_fork }
 import ./relatives { SharedPasts, are_shared_pasts, is_shared_fork }
 
@@ -13,15 +13,15 @@ pub fn has_diverged(divergences: Divergences, branch: Str, at: Time) -> Bool {
   divergences.get(branch) is some(first) and first <= at
 }
 
-pub fn is_past_cutoff(mark: Mark, branch: Str, cutoffs: Cutoffs) -> Bool {
-  cutoffs.get(branch) is some(cutoff) and mark.position > cutoff.position
+pub fn is_past_cutoff(record: Record, branch: Str, cutoffs: Cutoffs) -> Bool {
+  cutoffs.get(branch) is some(cutoff) and record.position > cutoff.position
 }
 
 pub spec fn was_past_cutoff(inventory: Inventory, cutoffs: Cutoffs, branch: Str, at: Time) -> Bool {
-  any mark: Mark {
-    inventory.has_backup_or_descendant_fork(branch, mark)
-      and mark.latest() <= at
-      and is_past_cutoff(mark, branch, cutoffs)
+  any record: Record {
+    inventory.has_backup_or_descendant_fork(branch, record)
+      and record.latest() <= at
+      and is_past_cutoff(record, branch, cutoffs)
   }
 }
 
@@ -74,7 +74,7 @@ fn shown_by_restores(
 }
 
 fn is_no_later_than_fork(at: Time, branches: Map<Text, Branch>, id: Str) -> Bool {
-  branches.get(id)?.fork is some(fork) and at <= fork.mark.at
+  branches.get(id)?.fork is some(fork) and at <= fork.record.at
 }
 
 // Counts each restore only for the ancestor where it joins the lineage.
@@ -103,9 +103,9 @@ fn shown_where_joined(
 
     if branch.fork is some(fork)
         and pasts.get(fork.parent) is some(past)
-        and fork.mark.at <= past.until
-        and is_past_cutoff(fork.mark, past.ancestor, cutoffs) {
-      keep_earliest(edit divergences, past.ancestor, fork.mark.latest())
+        and fork.record.at <= past.until
+        and is_past_cutoff(fork.record, past.ancestor, cutoffs) {
+      keep_earliest(edit divergences, past.ancestor, fork.record.latest())
     }
   }
 
@@ -122,7 +122,7 @@ fn add_backups(edit divergences: Divergences, backups: [Backup], cutoffs: Cutoff
   }
 
   for backup in backups {
-    if is_past_cutoff(backup.mark(), backup.branch, cutoffs) {
+    if is_past_cutoff(backup.record(), backup.branch, cutoffs) {
       keep_earliest(edit divergences, backup.branch, backup.latest())
     }
   }

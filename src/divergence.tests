@@ -6,51 +6,54 @@ import ./restore
 import ./samples { backup, forked, ms, off_by, root }
 
 // Most entries agree that a change was made every other millisecond, so few branches are refused.
-fn draw_mark(edit rng: random.Rng) -> Mark {
+fn draw_record(edit rng: random.Rng) -> Record {
   at = rng.below(10)
-  Mark { at: ms(at), position: if rng.below(8) == 0 { rng.below(5) } else { at / 2 } }
+  Record { at: ms(at), position: if rng.below(8) == 0 { rng.below(5) } else { at / 2 } }
 }
 
 fn draw_family(edit rng: random.Rng) -> Inventory {
   var branches: List<(Text, Branch)> = [root("b0")]
   for count in 1..3 + rng.below(6) {
     parent = if rng.below(2) == 0 { count - 1 } else { rng.below(count) }
-    mark = draw_mark(edit rng)
-    branches.push(forked("b{count}", "b{parent}", mark.position, mark.at))
+    record = draw_record(edit rng)
+    branches.push(forked("b{count}", "b{parent}", record.position, record.at))
   }
 
   rng.shuffle(edit branches)
   end = rng.below(5)
   snapshot = off_by(rng.below(2), backup("b{rng.below(3)}/s", end, end, ms(rng.below(12))))
-  mark = draw_mark(edit rng)
-  log = off_by(rng.below(2), backup("b{rng.below(3)}/a", mark.position, mark.position, mark.at))
+  record = draw_record(edit rng)
+  log = off_by(
+    rng.below(2),
+    backup("b{rng.below(3)}/a", record.position, record.position, record.at),
+  )
   Inventory { branches: Map.of_pairs(branches), snapshots: [snapshot], logs: [log] }
 }
 
 // The forks on the way up from a branch to this ancestor, or none if it isn't one.
-fn forks_between(inventory: Inventory, branch: Str, ancestor: Str) -> List<Mark>? {
-  if branch == ancestor { return List<Mark>() }
+fn forks_between(inventory: Inventory, branch: Str, ancestor: Str) -> List<Record>? {
+  if branch == ancestor { return List<Record>() }
   fork = try inventory.branches[branch].fork
-  var marks = try forks_between(inventory, fork.parent, ancestor)
-  marks.push(fork.mark)
-  marks
+  var records = try forks_between(inventory, fork.parent, ancestor)
+  records.push(fork.record)
+  records
 }
 
 // For each entry that rules the snapshot out, the number of forks that it passes on its way up.
-fn objections(inventory: Inventory, snapshot: Backup, forks: [Mark]) -> List<Int> {
-  var marks = (inventory.snapshots + inventory.logs)
+fn objections(inventory: Inventory, snapshot: Backup, forks: [Record]) -> List<Int> {
+  var records = (inventory.snapshots + inventory.logs)
     .filter(each => each.branch == snapshot.branch)
-    .map(each => (each.mark(), 0))
+    .map(each => (each.record(), 0))
 
   for _, branch in inventory.branches {
     fork = branch.fork else continue
     passed = forks_between(inventory, fork.parent, snapshot.branch) else continue
-    if passed.all(each => fork.mark.at <= each.at) { marks.push((fork.mark, passed.size)) }
+    if passed.all(each => fork.record.at <= each.at) { records.push((fork.record, passed.size)) }
   }
 
-  marks
-    .filter(((mark, _)) => mark.latest() <= snapshot.earliest())
-    .filter(((mark, _)) => forks.any(fork => mark.position > fork.position))
+  records
+    .filter(((record, _)) => record.latest() <= snapshot.earliest())
+    .filter(((record, _)) => forks.any(fork => record.position > fork.position))
     .map(((_, count)) => count)
 }
 

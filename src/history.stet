@@ -6,9 +6,9 @@ import ./contradiction { all_agree, is_consistent }
 import ./divergence { forks_agree, has_diverged, was_past_cutoff }
 import ./frontier { find_frontier, is_frontier_of, last_time_within, lowest_from }
 import ./instant { Instant, Time }
-import ./inventory { Backup, ByteCount, Invalid, Inventory, Mark, Position }
+import ./inventory { Backup, ByteCount, Invalid, Inventory, Record, Position }
 import ./lineage { Cutoffs, is_lineage, keeps_instant, keeps_position }
-import ./records { are_gathered, kept_forks, kept_marks }
+import ./records { are_gathered, kept_forks, kept_records }
 import ./relatives { SharedPasts, are_shared_pasts, find_shared_pasts, is_shared_fork }
 
 // Some of one log's changes. Using any of them means reading all of the log's bytes.
@@ -18,14 +18,14 @@ pub data Span is Json { id: Text, branch: Text, start: Position, end: Position, 
 pub type History {
   pub readonly snapshots: List<Backup>,  // by their listed times
   pub readonly spans: List<Span>,        // by their starts
-  pub readonly marks: ProofOnly<List<Mark>>,
-  frontier: List<Mark>,
+  pub readonly records: ProofOnly<List<Record>>,
+  frontier: List<Record>,
 }
   claim are_by_finish(@snapshots)
   claim every i in 1..@spans.size { @spans[i - 1].start <= @spans[i].start }
   claim every span in @spans { span.start < span.end }
-  claim all_agree(@marks), is_frontier_of(@frontier, @marks)
-  claim every snapshot in @snapshots { has_reached(@marks, snapshot.end, snapshot.latest()) }
+  claim all_agree(@records), is_frontier_of(@frontier, @records)
+  claim every snapshot in @snapshots { has_reached(@records, snapshot.end, snapshot.latest()) }
 
 pub spec fn are_by_finish(snapshots: [Backup]) -> Bool {
   every i in 0..snapshots.size {
@@ -33,9 +33,10 @@ pub spec fn are_by_finish(snapshots: [Backup]) -> Bool {
   }
 }
 
-// Whether the marks show that the database had come at least as far as the position by the instant.
-pub spec fn has_reached(marks: [Mark], position: Int, at: Time) -> Bool {
-  any mark in marks { mark.latest() <= at and mark.position >= position }
+// Whether the records show that the database had come at least as far as the position by the
+// instant.
+pub spec fn has_reached(records: [Record], position: Int, at: Time) -> Bool {
+  any record in records { record.latest() <= at and record.position >= position }
 }
 
 // Whether the span is all that's kept of the log.
@@ -79,14 +80,14 @@ pub spec fn are_kept_spans(spans: [Span], inventory: Inventory, cutoffs: Cutoffs
     }
 }
 
-// Whether these are just the marks that bear on the history, and none is past a cutoff in position,
-// or surely past it in time.
-pub spec fn are_kept_marks(marks: [Mark], inventory: Inventory, cutoffs: Cutoffs) -> Bool {
-  are_gathered(marks, inventory, cutoffs) and every mark in marks {
-    is_shared_fork(mark, inventory.branches, cutoffs) or any branch: Text {
-      inventory.has_backup_or_own_fork(branch, mark)
-        and keeps_instant(cutoffs, branch, mark.earliest())
-        and keeps_position(cutoffs, branch, mark.position)
+// Whether these are just the records that bear on the history, and none is past a cutoff in
+// position, or surely past it in time.
+pub spec fn are_kept_records(records: [Record], inventory: Inventory, cutoffs: Cutoffs) -> Bool {
+  are_gathered(records, inventory, cutoffs) and every record in records {
+    is_shared_fork(record, inventory.branches, cutoffs) or any branch: Text {
+      inventory.has_backup_or_own_fork(branch, record)
+        and keeps_instant(cutoffs, branch, record.earliest())
+        and keeps_position(cutoffs, branch, record.position)
     }
   }
 }
@@ -97,7 +98,7 @@ pub fn History.of(inventory: Inventory, cutoffs: Cutoffs) -> History {
   claim if succeeds {
     are_kept_snapshots(result.snapshots, inventory, cutoffs)
       and are_kept_spans(result.spans, inventory, cutoffs)
-      and are_kept_marks(result.marks, inventory, cutoffs)
+      and are_kept_records(result.records, inventory, cutoffs)
   }
 
   claim if succeeds {
@@ -107,21 +108,21 @@ pub fn History.of(inventory: Inventory, cutoffs: Cutoffs) -> History {
   spans = kept_spans(inventory, cutoffs)
   pasts = find_shared_pasts(inventory.branches, cutoffs)
   forks = kept_forks(inventory.branches, cutoffs, pasts)
-  marks = kept_marks(inventory, cutoffs, forks)
-  front = find_frontier(marks)
-  if contradiction.find(marks, front) is some(found) {
+  records = kept_records(inventory, cutoffs, forks)
+  front = find_frontier(records)
+  if contradiction.find(records, front) is some(found) {
     fail Invalid { message: found.message(inventory, cutoffs, forks) }
   }
 
-  proof kept_forks_agree(marks, inventory, cutoffs)
+  proof kept_forks_agree(records, inventory, cutoffs)
   snapshots = kept_snapshots(inventory, cutoffs, pasts)
 
-  proof nothing_abandoned_is_marked(marks, inventory, cutoffs)
-  prove every snapshot in snapshots { has_reached(marks, snapshot.end, snapshot.latest()) } by {
-    snapshot_is_reached(snapshot, marks, inventory, cutoffs)
+  proof nothing_abandoned_is_recorded(records, inventory, cutoffs)
+  prove every snapshot in snapshots { has_reached(records, snapshot.end, snapshot.latest()) } by {
+    snapshot_is_reached(snapshot, records, inventory, cutoffs)
   }
 
-  History { snapshots, spans, marks: proof_only(marks), frontier: front }
+  History { snapshots, spans, records: proof_only(records), frontier: front }
 }
 
 fn kept_snapshots(inventory: Inventory, cutoffs: Cutoffs, pasts: SharedPasts) -> List<Backup> {
@@ -167,11 +168,11 @@ fn kept_span(log: Backup, cutoffs: Cutoffs) -> Span? {
 // none if the inventory stops before the target.
 pub fn History.position_covering(self, target: Instant) -> Position? {
   claim if result is some(position) {
-    any mark in @marks { mark.earliest() >= target and mark.position == position }
+    any record in @records { record.earliest() >= target and record.position == position }
   }
 
-  claim every mark in @marks {
-    if mark.earliest() >= target { result is some(position) and position <= mark.position }
+  claim every record in @records {
+    if record.earliest() >= target { result is some(position) and position <= record.position }
   }
 
   lowest_from(@frontier, target)?.position

@@ -16,7 +16,7 @@ test "a parent keeps all of its own history, and none of its child's" {
   expect history.snapshots.size == 2
 }
 
-test "an instant is covered by the first mark that isn't before it" {
+test "an instant is covered by the first record that isn't before it" {
   history = history_of(forked_inventory(), "retry")
   expect history.position_covering(20) == 200
   expect history.position_covering(each(21, 25)) == 250
@@ -63,7 +63,7 @@ fn inventory_with(logs: [Backup]) -> Inventory {
   Inventory { branches, snapshots: [], logs }
 }
 
-test "an instant is covered by the lowest mark that surely isn't before it" {
+test "an instant is covered by the lowest record that surely isn't before it" {
   inventory = inventory_with([
     off_by(1, backup("main/a", 0, 100, at: ms(10))),
     off_by(5, backup("main/b", 100, 150, at: ms(8))),

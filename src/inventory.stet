@@ -7,15 +7,15 @@ import ./lineage { has_descendant_fork }
 pub type Position = Int where it >= 0
 pub type ByteCount = Int where it >= 0
 
-// Says that at some time within the error of `at`, the database had made exactly the changes before
-// this position.
-pub data Mark { at: Instant, position: Position, error_ms: TimeError = 0 }
+// What a fork, a log or a snapshot says: at some time within the error of `at`, the database had
+// made exactly the changes before this position.
+pub data Record { at: Instant, position: Position, error_ms: TimeError = 0 }
 
-pub fn Mark.earliest(self) -> Time { instant.earliest(@at, @error_ms) }
-pub fn Mark.latest(self) -> Time { instant.latest(@at, @error_ms) }
+pub fn Record.earliest(self) -> Time { instant.earliest(@at, @error_ms) }
+pub fn Record.latest(self) -> Time { instant.latest(@at, @error_ms) }
 
-// A restore took the parent back to the mark, and a new branch went on from there.
-pub data Fork { parent: Text, mark: Mark } where mark.error_ms == 0
+// A restore took the parent back to the record, and a new branch went on from there.
+pub data Fork { parent: Text, record: Record } where record.error_ms == 0
 pub data Branch { fork: Fork? }
 
 // A snapshot or a log, which finished when its branch was at `end`. A log holds the changes from
@@ -31,41 +31,41 @@ pub data Backup {
   error_ms: TimeError = 0,
 } where start <= end
 
-pub fn Backup.mark(self) -> Mark {
-  Mark { at: @finished_at, position: @end, error_ms: @error_ms }
+pub fn Backup.record(self) -> Record {
+  Record { at: @finished_at, position: @end, error_ms: @error_ms }
 }
 
-pub fn Backup.earliest(self) -> Time { @mark().earliest() }
-pub fn Backup.latest(self) -> Time { @mark().latest() }
+pub fn Backup.earliest(self) -> Time { @record().earliest() }
+pub fn Backup.latest(self) -> Time { @record().latest() }
 
 pub data Inventory { branches: Map<Text, Branch>, snapshots: List<Backup>, logs: List<Backup> }
 
-// Whether the mark is one of the branch's backups, or the fork that made the branch. A history's
-// marks are chosen from these.
-pub spec fn Inventory.has_backup_or_own_fork(self, branch: Str, mark: Mark) -> Bool {
-  has_own_fork(@branches, branch, mark)
-    or has_backup(@snapshots, branch, mark)
-    or has_backup(@logs, branch, mark)
+// Whether the record is one of the branch's backups, or the fork that made the branch. A history's
+// records are chosen from these.
+pub spec fn Inventory.has_backup_or_own_fork(self, branch: Str, record: Record) -> Bool {
+  has_own_fork(@branches, branch, record)
+    or has_backup(@snapshots, branch, record)
+    or has_backup(@logs, branch, record)
 }
 
-// Whether the mark is one of the branch's backups, or a descendant's fork in the branch's past.
+// Whether the record is one of the branch's backups, or a descendant's fork in the branch's past.
 // These are what can cast doubt on one of its snapshots.
-pub spec fn Inventory.has_backup_or_descendant_fork(self, branch: Str, mark: Mark) -> Bool {
-  has_backup(@snapshots, branch, mark)
-    or has_backup(@logs, branch, mark)
-    or has_descendant_fork(@branches, branch, mark)
+pub spec fn Inventory.has_backup_or_descendant_fork(self, branch: Str, record: Record) -> Bool {
+  has_backup(@snapshots, branch, record)
+    or has_backup(@logs, branch, record)
+    or has_descendant_fork(@branches, branch, record)
 }
 
-pub spec fn has_own_fork(branches: Map<Text, Branch>, id: Str, mark: Mark) -> Bool {
-  branches.get(id) is some(branch) and branch.fork is some(fork) and fork.mark == mark
+pub spec fn has_own_fork(branches: Map<Text, Branch>, id: Str, record: Record) -> Bool {
+  branches.get(id) is some(branch) and branch.fork is some(fork) and fork.record == record
 }
 
-pub spec fn has_backup(backups: [Backup], branch: Str, mark: Mark) -> Bool {
+pub spec fn has_backup(backups: [Backup], branch: Str, record: Record) -> Bool {
   any backup in backups {
     backup.branch == branch
-      and backup.finished_at == mark.at
-      and backup.end == mark.position
-      and backup.error_ms == mark.error_ms
+      and backup.finished_at == record.at
+      and backup.end == record.position
+      and backup.error_ms == record.error_ms
   }
 }
 
@@ -78,7 +78,7 @@ pub spec fn Inventory.can_be_totaled(self) -> Bool {
 spec fn is_on_its_branch(backup: Backup, branches: Map<Text, Branch>) -> Bool {
   branches.get(backup.branch) is some(branch)
     and if branch.fork is some(fork) {
-      backup.start >= fork.mark.position and backup.latest() >= fork.mark.at
+      backup.start >= fork.record.position and backup.latest() >= fork.record.at
     }
 }
 
@@ -166,7 +166,7 @@ fn read_branch(entry: BranchEntry, ids: Set<Text>, edit times: instant.Parser) -
   }
 
   at = read_instant("fork.restored_to", fork.restored_to, edit times)
-  Branch { fork: Fork { parent: fork.parent, mark: Mark { at, position: fork.position } } }
+  Branch { fork: Fork { parent: fork.parent, record: Record { at, position: fork.position } } }
 }
 
 fn read_backups(
@@ -207,8 +207,8 @@ fn read_backup(
   if end < start { fail BadField { name: "end", reason: "is before its start" } }
   if branch.fork is some(fork) {
     reason = "is before its branch's fork"
-    if start < fork.mark.position { fail BadField { name: "start", reason } }
-    if instant.latest(finished_at, error_ms) < fork.mark.at {
+    if start < fork.record.position { fail BadField { name: "start", reason } }
+    if instant.latest(finished_at, error_ms) < fork.record.at {
       fail BadField { name: "finished_at", reason }
     }
   }

@@ -17,12 +17,12 @@ fn refusal(from: Str, to: Str) -> Text {
 
 test "an inventory is read, with a branch before its parent" {
   inventory = Inventory.parse(listing)
-  fork = Fork { parent: "main", mark: Mark { at: 1_000_000_000, position: 150 } }
+  fork = Fork { parent: "main", record: Record { at: 1_000_000_000, position: 150 } }
   expect inventory.branches
     == Map.of_pairs([("main", Branch { fork: none }), ("retry", Branch { fork })])
   expect inventory.snapshots
     == [Backup { id: "s", branch: "main", start: 90, end: 100, finished_at: 0, bytes: 5000 }]
-  expect inventory.logs.map(log => log.mark()) == [Mark { at: 2_000_000_000, position: 200 }]
+  expect inventory.logs.map(log => log.record()) == [Record { at: 2_000_000_000, position: 200 }]
 }
 
 test "a bad time is refused, with its place" {
@@ -165,8 +165,8 @@ fn second(n: Int) -> Instant { Instant(i128(n) * 1_000_000_000) }
 test "each entry of a long list gets its own time, and a bad one is named by its place" {
   count = each(1, 4095, 4096, 4097, 10_000)
   source = long_listing(count)
-  expect Inventory.parse(source).logs.map(log => log.mark())
-    == List.filled_by(count, n => Mark { at: second(n), position: n })
+  expect Inventory.parse(source).logs.map(log => log.record())
+    == List.filled_by(count, n => Record { at: second(n), position: n })
 
   last = second(count - 1).utc().trim_suffix("Z")
   expect refusal(listing, source.replace("{last}Z", last))

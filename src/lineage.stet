@@ -3,7 +3,7 @@ part proofs/lineage
 
 import json
 import ./instant { Time }
-import ./inventory { Branch, Invalid, Mark, Position }
+import ./inventory { Branch, Invalid, Record, Position }
 
 // The time and the position after which a branch's changes were abandoned.
 pub data Cutoff { at: Time, position: Position }
@@ -47,7 +47,7 @@ pub spec fn inherits_position(
   if id == heir { return true }
   branches.get(heir) is some(branch)
     and branch.fork is some(fork)
-    and position <= fork.mark.position
+    and position <= fork.record.position
     and inherits_position(branches, fork.parent, id, position, max_generations - 1)
 }
 
@@ -63,7 +63,7 @@ pub spec fn inherits_instant(
   if id == heir { return true }
   branches.get(heir) is some(branch)
     and branch.fork is some(fork)
-    and at <= fork.mark.at
+    and at <= fork.record.at
     and inherits_instant(branches, fork.parent, id, at, max_generations - 1)
 }
 
@@ -79,17 +79,17 @@ pub spec fn shares_instant(
   if inherits_instant(branches, chosen, id, at, branches.size) { return true }
   branches.get(id) is some(branch)
     and branch.fork is some(fork)
-    and at <= fork.mark.at
+    and at <= fork.record.at
     and shares_instant(branches, chosen, fork.parent, at, max_generations - 1)
 }
 
-// Whether a restore went back to the mark in this branch's past, from the branch itself or from a
+// Whether a restore went back to the record in this branch's past, from the branch itself or from a
 // descendant that had inherited that instant.
-pub spec fn has_descendant_fork(branches: Map<Text, Branch>, id: Str, mark: Mark) -> Bool {
+pub spec fn has_descendant_fork(branches: Map<Text, Branch>, id: Str, record: Record) -> Bool {
   any _, branch in branches {
     branch.fork is some(fork)
-      and fork.mark == mark
-      and inherits_instant(branches, fork.parent, id, mark.at, branches.size)
+      and fork.record == record
+      and inherits_instant(branches, fork.parent, id, record.at, branches.size)
   }
 }
 
@@ -109,8 +109,8 @@ spec fn is_parent(
   branches.get(child.key) is some(branch)
     and branch.fork is some(fork)
     and id == fork.parent
-    and cutoff.position == min(child.value.position, fork.mark.position)
-    and cutoff.at == min(child.value.at, fork.mark.at)
+    and cutoff.position == min(child.value.position, fork.record.position)
+    and cutoff.at == min(child.value.at, fork.record.at)
 }
 
 // Whether the cutoffs run from one branch, parent by parent, to a branch that has none.
@@ -137,7 +137,7 @@ pub fn find_cutoffs(branches: Map<Text, Branch>, chosen: Str) -> Cutoffs {
       every younger in 0..older {
         branches.get(entries[younger].key) is some(branch)
           and branch.fork is some(fork)
-          and entries[older].value.position <= fork.mark.position
+          and entries[older].value.position <= fork.record.position
       }
     }
   }
@@ -173,8 +173,8 @@ pub fn find_cutoffs(branches: Map<Text, Branch>, chosen: Str) -> Cutoffs {
 
     // A restore may go back past its parent's own fork, which cuts the older branches shorter too.
     cutoff = Cutoff {
-      at: min(cutoff.at, fork.mark.at),
-      position: min(cutoff.position, fork.mark.position),
+      at: min(cutoff.at, fork.record.at),
+      position: min(cutoff.position, fork.record.position),
     }
   }
 }

@@ -79,7 +79,7 @@ pub fn find(history: History, target: Instant) -> Outcome {
     obstacle
       == if every snapshot in history.snapshots { snapshot.latest() > target } {
         Obstacle.no_snapshot
-      } else if every mark in history.marks { mark.earliest() < target } {
+      } else if every record in history.records { record.earliest() < target } {
         Obstacle.not_archived
       } else {
         Obstacle.log_gap

@@ -3,7 +3,7 @@
 part proofs/relatives
 
 import ./instant { Time }
-import ./inventory { Branch, Mark, has_own_fork }
+import ./inventory { Branch, Record, has_own_fork }
 import ./lineage { Cutoffs, is_lineage, shares_instant }
 
 // A relative's nearest ancestor that has a cutoff, which may be itself, and the instant until which
@@ -13,11 +13,11 @@ pub type SharedPasts = Map<Text, SharedPast>
 
 data Child { id: Text, restored_to: Time }
 
-// Whether the mark is a fork in the past of the branch whose cutoffs these are.
-pub spec fn is_shared_fork(mark: Mark, branches: Map<Text, Branch>, cutoffs: Cutoffs) -> Bool {
+// Whether the record is a fork in the past of the branch whose cutoffs these are.
+pub spec fn is_shared_fork(record: Record, branches: Map<Text, Branch>, cutoffs: Cutoffs) -> Bool {
   cutoffs.size > 0 and any id: Text {
-    has_own_fork(branches, id, mark)
-      and shares_instant(branches, cutoffs.entry_list()[0].key, id, mark.at, branches.size)
+    has_own_fork(branches, id, record)
+      and shares_instant(branches, cutoffs.entry_list()[0].key, id, record.at, branches.size)
   }
 }
 
@@ -87,7 +87,7 @@ fn children_by_parent(branches: Map<Text, Branch>) -> Map<Text, List<Child>> {
   var children = Map<Text, List<Child>>()
   for id, branch in branches {
     fork = branch.fork else continue
-    children.get_or_insert(fork.parent, []).push(Child { id, restored_to: fork.mark.at })
+    children.get_or_insert(fork.parent, []).push(Child { id, restored_to: fork.record.at })
   }
 
   children

@@ -4,7 +4,7 @@ part proofs/restore
 import ./contradiction
 import ./history { History, Span }
 import ./instant { Instant, Precision, Time }
-import ./inventory { Backup, Inventory, Mark, Position }
+import ./inventory { Backup, Inventory, Record, Position }
 import ./lineage { Cutoffs }
 import ./nearest { Nearest, are_nearest }
 import ./plan { Obstacle, Plan, is_no_worse }
@@ -35,10 +35,10 @@ pub fn decide(
   // The replay never stops short of a change that the branch is known to have made by the target.
   // Nor does the snapshot, which can't be undone, hold one that's known to have come after it.
   claim if succeeds and result is :planned(found) {
-    every mark: Mark {
-      if past.has_mark(mark) {
-        (mark.latest() > target or mark.position <= end_of(found.steps, found.snapshot.start))
-          and (mark.earliest() < target or found.snapshot.end <= mark.position)
+    every record: Record {
+      if past.has_record(record) {
+        (record.latest() > target or record.position <= end_of(found.steps, found.snapshot.start))
+          and (record.earliest() < target or found.snapshot.end <= record.position)
       }
     }
   }
@@ -71,7 +71,7 @@ pub fn decide(
     obstacle
       == if not any snapshot in inventory.snapshots { past.can_use(snapshot, target) } {
         Obstacle.no_snapshot
-      } else if not any mark: Mark { past.has_mark(mark) and mark.earliest() >= target } {
+      } else if not any record: Record { past.has_record(record) and record.earliest() >= target } {
         Obstacle.not_archived
       } else {
         Obstacle.log_gap
@@ -82,7 +82,7 @@ pub fn decide(
   proof same_contradictions(past, cutoffs)
   history = History.of(inventory, cutoffs)
   proof {
-    same_marks(history, past, cutoffs)
+    same_records(history, past, cutoffs)
     same_recoverable(history, past, cutoffs)
   }
 

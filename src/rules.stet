@@ -3,7 +3,7 @@
 import ./contradiction { agree }
 import ./history { Span }
 import ./instant { Instant, Time }
-import ./inventory { Backup, Inventory, Mark, Position, has_own_fork }
+import ./inventory { Backup, Inventory, Record, Position, has_own_fork }
 import ./lineage { has_root, inherits_instant, inherits_position, shares_instant }
 import ./routes { end_of }
 
@@ -20,39 +20,39 @@ pub spec fn Past.has_instant(self, branch: Str, at: Time) -> Bool {
   inherits_instant(@inventory.branches, @chosen, branch, at, @inventory.branches.size)
 }
 
-// Whether a restore went back to this mark in the chosen branch's past, whichever branch it made.
-pub spec fn Past.has_shared_fork(self, mark: Mark) -> Bool {
+// Whether a restore went back to this record in the chosen branch's past, whichever branch it made.
+pub spec fn Past.has_shared_fork(self, record: Record) -> Bool {
   any branch: Text {
-    has_own_fork(@inventory.branches, branch, mark)
-      and shares_instant(@inventory.branches, @chosen, branch, mark.at, @inventory.branches.size)
+    has_own_fork(@inventory.branches, branch, record)
+      and shares_instant(@inventory.branches, @chosen, branch, record.at, @inventory.branches.size)
   }
 }
 
-// Whether the mark is a record of the history: its latest, or the change that follows it, is in the
+// Whether the record belongs to the history: its latest, or the change that follows it, is in the
 // chosen branch's past.
-pub spec fn Past.has_mark(self, mark: Mark) -> Bool {
-  @has_shared_fork(mark) or any branch: Text {
-    @inventory.has_backup_or_own_fork(branch, mark)
-      and (@has_instant(branch, mark.latest()) or @has_position(branch, mark.position + 1))
+pub spec fn Past.has_record(self, record: Record) -> Bool {
+  @has_shared_fork(record) or any branch: Text {
+    @inventory.has_backup_or_own_fork(branch, record)
+      and (@has_instant(branch, record.latest()) or @has_position(branch, record.position + 1))
   }
 }
 
-// Whether the goal is the lowest position of the marks that are surely at or after the target.
+// Whether the goal is the lowest position of the records that are surely at or after the target.
 pub spec fn Past.is_goal(self, goal: Int, target: Instant) -> Bool {
-  (any mark: Mark {
-    @has_mark(mark) and mark.earliest() >= target and mark.position == goal
+  (any record: Record {
+    @has_record(record) and record.earliest() >= target and record.position == goal
   })
-    and every mark: Mark {
-      if @has_mark(mark) and mark.earliest() >= target { goal <= mark.position }
+    and every record: Record {
+      if @has_record(record) and record.earliest() >= target { goal <= record.position }
     }
 }
 
 // Whether the branch is known to have made an abandoned change by this instant.
 pub spec fn Past.had_diverged(self, branch: Str, at: Time) -> Bool {
-  any mark: Mark {
-    @inventory.has_backup_or_descendant_fork(branch, mark)
-      and mark.latest() <= at
-      and not @has_position(branch, mark.position)
+  any record: Record {
+    @inventory.has_backup_or_descendant_fork(branch, record)
+      and record.latest() <= at
+      and not @has_position(branch, record.position)
   }
 }
 
@@ -104,9 +104,9 @@ pub spec fn Past.can_restore(self, target: Instant) -> Bool {
 
 // Whether the branch leads back to a root, and no two records of its past contradict each other.
 pub spec fn Past.makes_sense(self) -> Bool {
-  has_root(@inventory.branches, @chosen, @inventory.branches.size) and every first: Mark {
-    every second: Mark {
-      if @has_mark(first) and @has_mark(second) { agree(first, second) }
+  has_root(@inventory.branches, @chosen, @inventory.branches.size) and every first: Record {
+    every second: Record {
+      if @has_record(first) and @has_record(second) { agree(first, second) }
     }
   }
 }

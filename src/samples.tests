@@ -1,13 +1,13 @@
 // Short ways to write an inventory in a test. Times are nanoseconds since 1970.
 import ./history { History }
 import ./instant { Instant, TimeError }
-import ./inventory { Backup, Branch, Fork, Inventory, Mark, Position }
+import ./inventory { Backup, Branch, Fork, Inventory, Record, Position }
 import ./lineage
 
 pub fn root(id: Str) -> (Text, Branch) { (id, Branch { fork: none }) }
 
 pub fn forked(id: Str, parent: Str, position: Position, at: Instant) -> (Text, Branch) {
-  (id, Branch { fork: Fork { parent, mark: Mark { at, position } } })
+  (id, Branch { fork: Fork { parent, record: Record { at, position } } })
 }
 
 // The id is the branch, a slash and a name, as in "main/a".

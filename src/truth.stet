@@ -4,7 +4,7 @@ part proofs/truth
 
 import ./contradiction { agree }
 import ./instant { Instant, Precision, Time }
-import ./inventory { Backup, Branch, Inventory, Mark, has_own_fork }
+import ./inventory { Backup, Branch, Inventory, Record, has_own_fork }
 import ./lineage { has_root, inherits_instant, inherits_position, shares_instant }
 import ./restore { decide }
 import ./routes { end_of }
@@ -23,8 +23,8 @@ spec fn Truth.position(self, branch: Str, at: Time) -> Int {
 spec fn Truth.has_forks(self, branches: Map<Text, Branch>) -> Bool {
   every id, branch in branches {
     if branch.fork is some(fork) {
-      @position(fork.parent, fork.mark.at) == fork.mark.position and every at: Time {
-        if at <= fork.mark.at { @position(id, at) == @position(fork.parent, at) }
+      @position(fork.parent, fork.record.at) == fork.record.position and every at: Time {
+        if at <= fork.record.at { @position(id, at) == @position(fork.parent, at) }
       }
     }
   }
@@ -55,9 +55,9 @@ pub proof fn a_true_inventory_is_accepted(truth: Truth, past: Past) {
   claim past.makes_sense()
     == has_root(past.inventory.branches, past.chosen, past.inventory.branches.size)
 
-  prove every first: Mark {
-    every second: Mark {
-      if past.has_mark(first) and past.has_mark(second) { agree(first, second) }
+  prove every first: Record {
+    every second: Record {
+      if past.has_record(first) and past.has_record(second) { agree(first, second) }
     }
   } by {
     record_is_true(truth, past, first)
@@ -100,16 +100,16 @@ pub proof fn a_true_snapshot_is_not_passed_over(truth: Truth, past: Past, snapsh
   }
 
   spec branches = past.inventory.branches
-  prove every mark: Mark {
-    if past.inventory.has_backup_or_descendant_fork(snapshot.branch, mark)
-        and mark.latest() <= snapshot.earliest()
+  prove every record: Record {
+    if past.inventory.has_backup_or_descendant_fork(snapshot.branch, record)
+        and record.latest() <= snapshot.earliest()
         and past.has_position(snapshot.branch, snapshot.end) {
-      past.has_position(snapshot.branch, mark.position)
+      past.has_position(snapshot.branch, record.position)
     }
   } by {
-    backup_or_descendant_fork_is_true(truth, past.inventory, snapshot.branch, mark)
+    backup_or_descendant_fork_is_true(truth, past.inventory, snapshot.branch, record)
     inherits_lower(
-      branches, past.chosen, snapshot.branch, mark.position, snapshot.end, branches.size,
+      branches, past.chosen, snapshot.branch, record.position, snapshot.end, branches.size,
     )
   }
 }

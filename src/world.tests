@@ -3,7 +3,7 @@
 import random
 import time { Timestamp }
 import ./instant { Instant }
-import ./inventory { Backup, Branch, Fork, Inventory, Mark }
+import ./inventory { Backup, Branch, Fork, Inventory, Record }
 import ./nearest { Nearest }
 import ./plan { Plan }
 import ./restore
@@ -53,7 +53,7 @@ fn shifted(backup: Backup, by_ms: Int) -> Instant {
 
 fn World.back_up(edit self, branch: Str, length: Int, bytes: Int) -> Backup {
   end = @changes[branch].size
-  first_own = @inventory.branches[branch].fork?.mark.position else 0
+  first_own = @inventory.branches[branch].fork?.record.position else 0
   start = max(end - length, first_own)
   id = "{@now_ms}"
   @true_times[id] = ms(@now_ms)
@@ -63,8 +63,8 @@ fn World.back_up(edit self, branch: Str, length: Int, bytes: Int) -> Backup {
 fn World.restore(edit self, parent: Str, to: Instant) -> Text {
   id = "b{@changes.size}"
   kept = @state_at(parent, to)
-  mark = Mark { at: to, position: kept.size }
-  @inventory.branches[id] = Branch { fork: Fork { parent, mark } }
+  record = Record { at: to, position: kept.size }
+  @inventory.branches[id] = Branch { fork: Fork { parent, record } }
   @changes[id] = kept
   id
 }
@@ -96,14 +96,14 @@ fn World.carry_out(self, plan: Plan, target: Instant) -> List<Instant> {
 fn World.shares_past(self, chosen: Str, branch: Str, until: Instant) -> Bool {
   if branch == chosen { return true }
   fork = @inventory.branches[chosen].fork else return false
-  until <= fork.mark.at and @shares_past(fork.parent, branch, until)
+  until <= fork.record.at and @shares_past(fork.parent, branch, until)
 }
 
 // Whether a branch's change at this position is also the chosen branch's.
 fn World.shares_change(self, chosen: Str, branch: Str, position: Int) -> Bool {
   if branch == chosen { return true }
   fork = @inventory.branches[chosen].fork else return false
-  position < fork.mark.position and @shares_change(fork.parent, branch, position)
+  position < fork.record.position and @shares_change(fork.parent, branch, position)
 }
 
 // The true time of the first record that the inventory shows to be at or after the target.
@@ -118,7 +118,7 @@ fn World.next_known_instant(self, chosen: Str, target: Instant) -> Instant? {
 
   // A fork speaks for its own branch, and for each ancestor that had the same past until then.
   for id, branch in @inventory.branches {
-    at = branch.fork?.mark.at else continue
+    at = branch.fork?.record.at else continue
     for other, _ in @inventory.branches {
       if at >= target and @shares_past(id, other, at) and @shares_past(chosen, other, at) {
         known.push(at)
@@ -211,7 +211,7 @@ test "until its fork, a branch is as cheap to restore as its parent" (
   world = World.play(seed, events, max_error_ms: each(0, 8))
   for id, branch in world.inventory.branches {
     fork = branch.fork else continue
-    for count in 0..=Int(i128(fork.mark.at) / i128(ms(1))) {
+    for count in 0..=Int(i128(fork.record.at) / i128(ms(1))) {
       target = ms(count)
       expect world.bytes_planned(fork.parent, target) == world.bytes_planned(id, target)
     }
@@ -243,7 +243,7 @@ fn World.slowed_inventory(self) -> Inventory {
   Inventory {
     branches: Map.of_pairs(@inventory.branches.map((id, branch) => {
       fork = branch.fork else return samples.root(id)
-      samples.forked(id, fork.parent, fork.mark.position, slowed(fork.mark.at))
+      samples.forked(id, fork.parent, fork.record.position, slowed(fork.record.at))
     })),
     snapshots: @inventory.snapshots.map(slowed_backup),
     logs: @inventory.logs.map(slowed_backup),
@@ -313,8 +313,8 @@ fn World.listing(self, edit rng: random.Rng) -> Text {
   branches = @inventory.branches.map((id, branch) => {
     fork = branch.fork else return "\{\"id\": \"{id}\"}"
     """
-      \{"id": "{id}", "fork": \{"parent": "{fork.parent}", "position": {fork.mark.position},
-      "restored_to": "{written(fork.mark.at, edit rng)}"}}
+      \{"id": "{id}", "fork": \{"parent": "{fork.parent}", "position": {fork.record.position},
+      "restored_to": "{written(fork.record.at, edit rng)}"}}
       """
   })
 

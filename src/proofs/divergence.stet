@@ -5,10 +5,10 @@ part of divergence
 // past contradicts it. A restore that goes up a fork is then past both of its cutoffs, or neither.
 pub spec fn forks_agree(branches: Map<Text, Branch>, cutoffs: Cutoffs) -> Bool {
   every id, cutoff in cutoffs {
-    if branches.get(id)?.fork is some(fork) and fork.mark.position < cutoff.position {
-      fork.mark.at <= cutoff.at and every mark: Mark {
-        if is_shared_fork(mark, branches, cutoffs) and mark.at <= fork.mark.at {
-          mark.position <= fork.mark.position
+    if branches.get(id)?.fork is some(fork) and fork.record.position < cutoff.position {
+      fork.record.at <= cutoff.at and every record: Record {
+        if is_shared_fork(record, branches, cutoffs) and record.at <= fork.record.at {
+          record.position <= fork.record.position
         }
       }
     }
@@ -21,16 +21,18 @@ spec fn was_restored_past_cutoff(
   id: Str,
   at: Time,
 ) -> Bool {
-  any mark: Mark {
-    has_descendant_fork(branches, id, mark)
-      and mark.latest() <= at
-      and is_past_cutoff(mark, id, cutoffs)
+  any record: Record {
+    has_descendant_fork(branches, id, record)
+      and record.latest() <= at
+      and is_past_cutoff(record, id, cutoffs)
   }
 }
 
 spec fn was_backed_up_past_cutoff(backups: [Backup], cutoffs: Cutoffs, id: Str, at: Time) -> Bool {
-  any mark: Mark {
-    has_backup(backups, id, mark) and mark.latest() <= at and is_past_cutoff(mark, id, cutoffs)
+  any record: Record {
+    has_backup(backups, id, record)
+      and record.latest() <= at
+      and is_past_cutoff(record, id, cutoffs)
   }
 }
 
@@ -41,10 +43,10 @@ spec fn was_joined_past_cutoff(
   id: Str,
   at: Time,
 ) -> Bool {
-  any mark: Mark {
-    restore_joins_at(pasts, branches, id, mark)
-      and mark.latest() <= at
-      and is_past_cutoff(mark, id, cutoffs)
+  any record: Record {
+    restore_joins_at(pasts, branches, id, record)
+      and record.latest() <= at
+      and is_past_cutoff(record, id, cutoffs)
   }
 }
 
@@ -53,17 +55,17 @@ spec fn joins_at(pasts: SharedPasts, id: Str, ancestor: Str, at: Time) -> Bool {
   pasts.get(id) is some(past) and past.ancestor == ancestor and at <= past.until
 }
 
-// Whether the mark is the fork of a restore whose parent joins the lineage at this ancestor.
+// Whether the record is the fork of a restore whose parent joins the lineage at this ancestor.
 spec fn restore_joins_at(
   pasts: SharedPasts,
   branches: Map<Text, Branch>,
   ancestor: Str,
-  mark: Mark,
+  record: Record,
 ) -> Bool {
   any _, branch in branches {
     branch.fork is some(fork)
-      and fork.mark == mark
-      and joins_at(pasts, fork.parent, ancestor, mark.at)
+      and fork.record == record
+      and joins_at(pasts, fork.parent, ancestor, record.at)
   }
 }
 
@@ -74,9 +76,9 @@ spec fn is_counted(
   cutoffs: Cutoffs,
 ) -> Bool {
   if pasts.get(fork.parent) is some(past)
-      and fork.mark.at <= past.until
-      and is_past_cutoff(fork.mark, past.ancestor, cutoffs) {
-    has_diverged(divergences, past.ancestor, fork.mark.latest())
+      and fork.record.at <= past.until
+      and is_past_cutoff(fork.record, past.ancestor, cutoffs) {
+    has_diverged(divergences, past.ancestor, fork.record.latest())
   }
 }
 
@@ -159,7 +161,7 @@ proof fn goes_up_by_parent(
   claim goes_up_to(pasts, branches, cutoffs, id, generation, at)
       == (id == cutoffs.entry_list()[generation].key
         or (branches.get(id)?.fork is some(fork)
-          and at <= fork.mark.at
+          and at <= fork.record.at
           and goes_up_to(pasts, branches, cutoffs, fork.parent, generation, at))) by {
     cases cutoffs.has(id)
   }
@@ -240,24 +242,26 @@ proof fn early_restore_is_shared(
   branches: Map<Text, Branch>,
   cutoffs: Cutoffs,
   ancestor: Str,
-  mark: Mark,
+  record: Record,
 ) {
   require is_lineage(cutoffs, branches), are_shared_pasts(pasts, branches, cutoffs)
-  require cutoffs.get(ancestor) is some(cutoff) and mark.at <= cutoff.at
-  claim if has_descendant_fork(branches, ancestor, mark) { is_shared_fork(mark, branches, cutoffs) }
+  require cutoffs.get(ancestor) is some(cutoff) and record.at <= cutoff.at
+  claim if has_descendant_fork(branches, ancestor, record) {
+    is_shared_fork(record, branches, cutoffs)
+  }
 
   spec chosen = cutoffs.entry_list()[0].key
-  lineage.cutoffs_are_exact(cutoffs, branches, chosen, ancestor, 0, mark.at)
+  lineage.cutoffs_are_exact(cutoffs, branches, chosen, ancestor, 0, record.at)
   relatives.pasts_are_exact(pasts, branches, cutoffs)
   prove every id, branch in branches {
     if branch.fork is some(fork)
-        and fork.mark == mark
-        and inherits_instant(branches, fork.parent, ancestor, mark.at, branches.size) {
-      relatives.is_shared(pasts, cutoffs, id, mark.at)
+        and fork.record == record
+        and inherits_instant(branches, fork.parent, ancestor, record.at, branches.size) {
+      relatives.is_shared(pasts, cutoffs, id, record.at)
     }
   } by {
-    heirs_share(branches, chosen, id, ancestor, mark.at, branches.size + 1)
-    relatives.none_is_missed(pasts, branches, cutoffs, id, mark.at, branches.size + 1)
+    heirs_share(branches, chosen, id, ancestor, record.at, branches.size + 1)
+    relatives.none_is_missed(pasts, branches, cutoffs, id, record.at, branches.size + 1)
   }
 }
 
@@ -266,26 +270,32 @@ proof fn restore_carries_up(
   branches: Map<Text, Branch>,
   cutoffs: Cutoffs,
   generation: Int,
-  mark: Mark,
+  record: Record,
 ) {
   require is_lineage(cutoffs, branches), are_shared_pasts(pasts, branches, cutoffs)
   require 0 <= generation < cutoffs.size
 
   spec entries = cutoffs.entry_list()
-  claim has_descendant_fork(branches, entries[generation].key, mark)
-    == (restore_joins_at(pasts, branches, entries[generation].key, mark)
+  claim has_descendant_fork(branches, entries[generation].key, record)
+    == (restore_joins_at(pasts, branches, entries[generation].key, record)
       or (generation > 0
-        and is_no_later_than_fork(mark.at, branches, entries[generation - 1].key)
-        and has_descendant_fork(branches, entries[generation - 1].key, mark)))
+        and is_no_later_than_fork(record.at, branches, entries[generation - 1].key)
+        and has_descendant_fork(branches, entries[generation - 1].key, record)))
 
   prove every id: Text {
-    inherits_instant(branches, id, entries[generation].key, mark.at, branches.size)
-      == (joins_at(pasts, id, entries[generation].key, mark.at)
+    inherits_instant(branches, id, entries[generation].key, record.at, branches.size)
+      == (joins_at(pasts, id, entries[generation].key, record.at)
         or (generation > 0
-          and is_no_later_than_fork(mark.at, branches, entries[generation - 1].key)
-          and inherits_instant(branches, id, entries[generation - 1].key, mark.at, branches.size)))
+          and is_no_later_than_fork(record.at, branches, entries[generation - 1].key)
+          and inherits_instant(
+            branches,
+            id,
+            entries[generation - 1].key,
+            record.at,
+            branches.size,
+          )))
   } by {
-    instants_carry_up(pasts, branches, cutoffs, id, generation, mark.at)
+    instants_carry_up(pasts, branches, cutoffs, id, generation, record.at)
   }
 }
 
@@ -294,20 +304,20 @@ proof fn past_both_cutoffs_or_neither(
   branches: Map<Text, Branch>,
   cutoffs: Cutoffs,
   generation: Int,
-  mark: Mark,
+  record: Record,
 ) {
   require is_lineage(cutoffs, branches), are_shared_pasts(pasts, branches, cutoffs)
   require forks_agree(branches, cutoffs), 0 < generation < cutoffs.size
 
   spec child = cutoffs.entry_list()[generation - 1]
-  claim if has_descendant_fork(branches, child.key, mark)
-      and is_no_later_than_fork(mark.at, branches, child.key) {
-    is_past_cutoff(mark, child.key, cutoffs)
-      == is_past_cutoff(mark, cutoffs.entry_list()[generation].key, cutoffs)
+  claim if has_descendant_fork(branches, child.key, record)
+      and is_no_later_than_fork(record.at, branches, child.key) {
+    is_past_cutoff(record, child.key, cutoffs)
+      == is_past_cutoff(record, cutoffs.entry_list()[generation].key, cutoffs)
   }
 
-  if mark.at <= child.value.at {
-    early_restore_is_shared(pasts, branches, cutoffs, child.key, mark)
+  if record.at <= child.value.at {
+    early_restore_is_shared(pasts, branches, cutoffs, child.key, record)
   }
 }
 
@@ -329,20 +339,20 @@ proof fn divergence_carries_up(
       == (was_joined_past_cutoff(pasts, branches, cutoffs, id, at)
         or (generation > 0
           and branches.get(child)?.fork is some(fork)
-          and was_restored_past_cutoff(branches, cutoffs, child, min(at, fork.mark.at))))
+          and was_restored_past_cutoff(branches, cutoffs, child, min(at, fork.record.at))))
   }
 
-  prove every mark: Mark {
-    (has_descendant_fork(branches, id, mark) and is_past_cutoff(mark, id, cutoffs))
-      == ((restore_joins_at(pasts, branches, id, mark) and is_past_cutoff(mark, id, cutoffs))
+  prove every record: Record {
+    (has_descendant_fork(branches, id, record) and is_past_cutoff(record, id, cutoffs))
+      == ((restore_joins_at(pasts, branches, id, record) and is_past_cutoff(record, id, cutoffs))
         or (generation > 0
-          and is_no_later_than_fork(mark.latest(), branches, child)
-          and has_descendant_fork(branches, child, mark)
-          and is_past_cutoff(mark, child, cutoffs)))
+          and is_no_later_than_fork(record.latest(), branches, child)
+          and has_descendant_fork(branches, child, record)
+          and is_past_cutoff(record, child, cutoffs)))
   } by {
-    restore_carries_up(pasts, branches, cutoffs, generation, mark)
+    restore_carries_up(pasts, branches, cutoffs, generation, record)
     if generation > 0 {
-      past_both_cutoffs_or_neither(pasts, branches, cutoffs, generation, mark)
+      past_both_cutoffs_or_neither(pasts, branches, cutoffs, generation, record)
     }
   }
 }

@@ -73,36 +73,36 @@ proof fn circle_has_no_root(
   }
 }
 
-pub spec fn is_marked(cutoff: Cutoff, marks: [Mark]) -> Bool {
-  any mark in marks {
-    mark.at == cutoff.at and mark.position == cutoff.position and mark.error_ms == 0
+pub spec fn is_recorded(cutoff: Cutoff, records: [Record]) -> Bool {
+  any record in records {
+    record.at == cutoff.at and record.position == cutoff.position and record.error_ms == 0
   }
 }
 
 // A cutoff is the least time and the least position of several forks, so it might be none of their
-// marks. But it's one of them if the forks that weren't abandoned agree with each other.
+// records. But it's one of them if the forks that weren't abandoned agree with each other.
 pub proof fn cutoff_is_a_fork(
   cutoffs: Cutoffs,
   branches: Map<Text, Branch>,
-  marks: [Mark],
+  records: [Record],
   generation: Int,
 ) {
   require is_lineage(cutoffs, branches), 0 <= generation < cutoffs.size
   require every id, cutoff in cutoffs {
     if branches.get(id) is some(branch)
         and branch.fork is some(fork)
-        and (fork.mark.at <= cutoff.at or fork.mark.position < cutoff.position) {
-      marks.has(fork.mark)
+        and (fork.record.at <= cutoff.at or fork.record.position < cutoff.position) {
+      records.has(fork.record)
     }
   }
 
-  require every first in marks {
-    every second in marks {
+  require every first in records {
+    every second in records {
       first.latest() > second.earliest() or first.position <= second.position
     }
   }
 
-  claim generation == 0 or is_marked(cutoffs.entry_list()[generation].value, marks)
+  claim generation == 0 or is_recorded(cutoffs.entry_list()[generation].value, records)
 
-  if generation > 0 { cutoff_is_a_fork(cutoffs, branches, marks, generation - 1) }
+  if generation > 0 { cutoff_is_a_fork(cutoffs, branches, records, generation - 1) }
 }

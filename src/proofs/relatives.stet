@@ -5,7 +5,7 @@ spec fn is_child_of(parent: Str, child: Child, branches: Map<Text, Branch>) -> B
   branches.get(child.id) is some(branch)
     and branch.fork is some(fork)
     and fork.parent == parent
-    and fork.mark.at == child.restored_to
+    and fork.record.at == child.restored_to
 }
 
 spec fn starts_with(pasts: SharedPasts, cutoffs: Cutoffs) -> Bool {
@@ -21,7 +21,7 @@ spec fn grew_from(pasts: SharedPasts, cutoffs: Cutoffs, branches: Map<Text, Bran
   entries = pasts.entry_list()
   starts_with(pasts, cutoffs) and every i in cutoffs.size..entries.size {
     branches.get(entries[i].key) is some(branch) and branch.fork is some(fork) and any j in 0..i {
-      entries[j].key == fork.parent and entries[i].value == entries[j].value.cut_at(fork.mark.at)
+      entries[j].key == fork.parent and entries[i].value == entries[j].value.cut_at(fork.record.at)
     }
   }
 }

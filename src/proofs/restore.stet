@@ -10,7 +10,7 @@ spec fn is_history_of(kept: History, past: Past, cutoffs: Cutoffs) -> Bool {
   is_cut_by(past, cutoffs)
     and history.are_kept_snapshots(kept.snapshots, past.inventory, cutoffs)
     and history.are_kept_spans(kept.spans, past.inventory, cutoffs)
-    and history.are_kept_marks(kept.marks, past.inventory, cutoffs)
+    and history.are_kept_records(kept.records, past.inventory, cutoffs)
 }
 
 proof fn same_positions(past: Past, cutoffs: Cutoffs, branch: Str, position: Int) {
@@ -41,9 +41,9 @@ proof fn same_contradictions(past: Past, cutoffs: Cutoffs) {
   claim past.makes_sense() == contradiction.is_consistent(past.inventory, cutoffs)
 }
 
-proof fn same_marks(kept: History, past: Past, cutoffs: Cutoffs) {
+proof fn same_records(kept: History, past: Past, cutoffs: Cutoffs) {
   require is_history_of(kept, past, cutoffs)
-  claim every mark: Mark { past.has_mark(mark) == kept.marks.has(mark) }
+  claim every record: Record { past.has_record(record) == kept.records.has(record) }
 }
 
 proof fn same_goals(kept: History, past: Past, cutoffs: Cutoffs, goal: Int, target: Instant) {
@@ -53,7 +53,7 @@ proof fn same_goals(kept: History, past: Past, cutoffs: Cutoffs, goal: Int, targ
   claim past.is_goal(goal, target)
     == (kept.position_covering(target) is some(position) and position == goal)
 
-  same_marks(kept, past, cutoffs)
+  same_records(kept, past, cutoffs)
 }
 
 proof fn same_snapshots(

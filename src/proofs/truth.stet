@@ -2,43 +2,43 @@
 part of truth
 
 // A branch never goes backward, so this holds if it was at the position at any time in the range.
-spec fn Truth.was_at(self, branch: Str, mark: Mark) -> Bool {
-  @position(branch, mark.earliest()) <= mark.position <= @position(branch, mark.latest())
+spec fn Truth.was_at(self, branch: Str, record: Record) -> Bool {
+  @position(branch, record.earliest()) <= record.position <= @position(branch, record.latest())
 }
 
-proof fn record_is_true(truth: Truth, past: Past, mark: Mark) {
+proof fn record_is_true(truth: Truth, past: Past, record: Record) {
   require truth.bears_out(past.inventory)
-  claim if past.has_mark(mark) { truth.was_at(past.chosen, mark) }
+  claim if past.has_record(record) { truth.was_at(past.chosen, record) }
 
   spec branches = past.inventory.branches
   prove every id: Text {
-    if past.inventory.has_backup_or_own_fork(id, mark)
-        and (past.has_instant(id, mark.latest()) or past.has_position(id, mark.position + 1)) {
-      truth.was_at(past.chosen, mark)
+    if past.inventory.has_backup_or_own_fork(id, record)
+        and (past.has_instant(id, record.latest()) or past.has_position(id, record.position + 1)) {
+      truth.was_at(past.chosen, record)
     }
   } by {
-    same_until(truth, branches, past.chosen, id, mark.latest(), branches.size)
-    same_below(truth, branches, past.chosen, id, mark.position + 1, branches.size)
+    same_until(truth, branches, past.chosen, id, record.latest(), branches.size)
+    same_below(truth, branches, past.chosen, id, record.position + 1, branches.size)
   }
 
   prove every id: Text {
-    if has_own_fork(branches, id, mark)
-        and shares_instant(branches, past.chosen, id, mark.at, branches.size) {
-      truth.was_at(past.chosen, mark)
+    if has_own_fork(branches, id, record)
+        and shares_instant(branches, past.chosen, id, record.at, branches.size) {
+      truth.was_at(past.chosen, record)
     }
   } by {
-    same_if_shared(truth, branches, past.chosen, id, mark.at, branches.size)
+    same_if_shared(truth, branches, past.chosen, id, record.at, branches.size)
   }
 }
 
 proof fn records_are_ahead(truth: Truth, past: Past, target: Instant) {
   require truth.bears_out(past.inventory)
-  claim every mark: Mark {
-    if past.has_mark(mark) and mark.earliest() >= target {
-      truth.position(past.chosen, target) <= mark.position
+  claim every record: Record {
+    if past.has_record(record) and record.earliest() >= target {
+      truth.position(past.chosen, target) <= record.position
     }
   } by {
-    record_is_true(truth, past, mark)
+    record_is_true(truth, past, record)
   }
 }
 
@@ -117,18 +117,18 @@ proof fn backup_or_descendant_fork_is_true(
   truth: Truth,
   inventory: Inventory,
   branch: Str,
-  mark: Mark,
+  record: Record,
 ) {
   require truth.bears_out(inventory)
-  claim if inventory.has_backup_or_descendant_fork(branch, mark) { truth.was_at(branch, mark) }
+  claim if inventory.has_backup_or_descendant_fork(branch, record) { truth.was_at(branch, record) }
 
   spec branches = inventory.branches
   prove every heir: Text {
-    if inherits_instant(branches, heir, branch, mark.at, branches.size) {
-      truth.position(heir, mark.at) == truth.position(branch, mark.at)
+    if inherits_instant(branches, heir, branch, record.at, branches.size) {
+      truth.position(heir, record.at) == truth.position(branch, record.at)
     }
   } by {
-    same_until(truth, branches, heir, branch, mark.at, branches.size)
+    same_until(truth, branches, heir, branch, record.at, branches.size)
   }
 }
 
