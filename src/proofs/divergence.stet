@@ -251,7 +251,7 @@ proof fn early_restore_is_shared(
   }
 
   spec chosen = cutoffs.entry_list()[0].key
-  lineage.cutoffs_are_exact(cutoffs, branches, chosen, ancestor, 0, record.at)
+  lineage.cutoff_instants_are_exact(cutoffs, branches, chosen, ancestor, record.at)
   relatives.pasts_are_exact(pasts, branches, cutoffs)
   prove every id, branch in branches {
     if branch.fork is some(fork)

@@ -1,32 +1,42 @@
 // Why the cutoffs let through just what the chosen branch inherited.
 part of lineage
 
-pub proof fn cutoffs_are_exact(
+pub proof fn cutoff_positions_are_exact(
   cutoffs: Cutoffs,
   branches: Map<Text, Branch>,
   chosen: Str,
   id: Str,
   position: Int,
-  at: Time,
 ) {
   require is_lineage_of(cutoffs, branches, chosen)
   claim inherits_position(branches, chosen, id, position, branches.size)
-    == (id == chosen or (cutoffs.get(id) is some(cutoff) and position <= cutoff.position))
-  claim inherits_instant(branches, chosen, id, at, branches.size)
-    == (cutoffs.get(id) is some(cutoff) and at <= cutoff.at)
+    == (id == chosen or keeps_position(cutoffs, id, position))
 
   no_more_than_the_branches(cutoffs, branches)
-  exact_from(cutoffs, branches, 0, id, position, at)
+  positions_are_exact_from(cutoffs, branches, 0, id, position)
 }
 
-// The same, of the ancestors from this generation back.
-proof fn exact_from(
+pub proof fn cutoff_instants_are_exact(
+  cutoffs: Cutoffs,
+  branches: Map<Text, Branch>,
+  chosen: Str,
+  id: Str,
+  at: Time,
+) {
+  require is_lineage_of(cutoffs, branches, chosen)
+  claim inherits_instant(branches, chosen, id, at, branches.size) == keeps_instant(cutoffs, id, at)
+
+  no_more_than_the_branches(cutoffs, branches)
+  instants_are_exact_from(cutoffs, branches, 0, id, at)
+}
+
+// These two say the same of the ancestors from this generation back.
+proof fn positions_are_exact_from(
   cutoffs: Cutoffs,
   branches: Map<Text, Branch>,
   generation: Int,
   id: Str,
   position: Int,
-  at: Time,
 ) {
   require is_lineage(cutoffs, branches), 0 <= generation < cutoffs.size <= branches.size
   decreases cutoffs.size - generation
@@ -39,12 +49,29 @@ proof fn exact_from(
       entries[i].key == id and position <= entries[i].value.position
     }
 
+  if generation + 1 < entries.size {
+    positions_are_exact_from(cutoffs, branches, generation + 1, id, position)
+  }
+}
+
+proof fn instants_are_exact_from(
+  cutoffs: Cutoffs,
+  branches: Map<Text, Branch>,
+  generation: Int,
+  id: Str,
+  at: Time,
+) {
+  require is_lineage(cutoffs, branches), 0 <= generation < cutoffs.size <= branches.size
+  decreases cutoffs.size - generation
+
+  spec entries = cutoffs.entry_list()
+  spec heir = entries[generation]
   claim (at <= heir.value.at
       and inherits_instant(branches, heir.key, id, at, branches.size - generation))
     == any i in generation..entries.size { entries[i].key == id and at <= entries[i].value.at }
 
   if generation + 1 < entries.size {
-    exact_from(cutoffs, branches, generation + 1, id, position, at)
+    instants_are_exact_from(cutoffs, branches, generation + 1, id, at)
   }
 }
 

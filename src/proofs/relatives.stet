@@ -85,7 +85,7 @@ proof fn entry_is_shared(
   }
 
   if index < cutoffs.size {
-    lineage.cutoffs_are_exact(cutoffs, branches, chosen, entry.key, 0, at)
+    lineage.cutoff_instants_are_exact(cutoffs, branches, chosen, entry.key, at)
   } else if branches.get(entry.key)?.fork is some(fork)
       and pasts.position(fork.parent) is some(parent) {
     entry_is_shared(pasts, branches, cutoffs, parent, at, max_generations - 1)
@@ -107,7 +107,7 @@ pub proof fn none_is_missed(
     is_shared(pasts, cutoffs, id, at)
   }
 
-  lineage.cutoffs_are_exact(cutoffs, branches, chosen, id, 0, at)
+  lineage.cutoff_instants_are_exact(cutoffs, branches, chosen, id, at)
   if max_generations > 0 and branches.get(id)?.fork is some(fork) {
     none_is_missed(pasts, branches, cutoffs, fork.parent, at, max_generations - 1)
   }

@@ -21,8 +21,8 @@ proof fn same_positions(past: Past, cutoffs: Cutoffs, branch: Str, position: Int
     == (branch == past.chosen or lineage.keeps_position(cutoffs, branch, position))
   claim cutoffs.get(past.chosen) == lineage.no_cutoff
 
-  lineage.cutoffs_are_exact(
-    cutoffs, past.inventory.branches, past.chosen, branch, position, instant.end_of_9999,
+  lineage.cutoff_positions_are_exact(
+    cutoffs, past.inventory.branches, past.chosen, branch, position,
   )
 }
 
@@ -32,7 +32,7 @@ proof fn same_instants(past: Past, cutoffs: Cutoffs, branch: Str, at: Time) {
   about is_cut_by(past, cutoffs), past.has_instant(branch, at)
   claim past.has_instant(branch, at) == lineage.keeps_instant(cutoffs, branch, at)
 
-  lineage.cutoffs_are_exact(cutoffs, past.inventory.branches, past.chosen, branch, 0, at)
+  lineage.cutoff_instants_are_exact(cutoffs, past.inventory.branches, past.chosen, branch, at)
 }
 
 proof fn same_contradictions(past: Past, cutoffs: Cutoffs) {
