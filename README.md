@@ -146,8 +146,8 @@ true. Then, wherever in their ranges the true times lie ([src/truth.stet](src/tr
 
 Around that:
 
-- An accepted target is the instant that Go returned for its text, and has at most nine fractional
-  digits. For the inventory's times, that's only tested. The planner is given no offset.
+- Each accepted time, in the request or the inventory, is the instant that Go returned for its text,
+  and has at most nine fractional digits. The planner is given no offset.
 - In an accepted inventory, no backup starts below its own branch's fork, or surely finished before
   it. The sizes add up to a 64-bit number.
 - A report is made from the decision for the requested branch and target, with `--whole-seconds` if

@@ -77,55 +77,68 @@ pub table Problem | message: Str {
   out_of_range    | "is outside the years 0 to 9999 in UTC"
 }
 
-pub fn parse(text: Str) -> Instant {
-  // The result is the instant that Go read, with nothing of the offset that it was written with.
-  claim if succeeds {
-    any GoTime.parse(asked) returned readings {
-      asked == [text]
-        and readings is [:parsed(unix)]
-        and i128(result) == unix.seconds * 1_000_000_000 + unix.nanos
+pub type ParsedTime = accepted(Instant) | refused(Problem)
+
+// What holds of every accepted time, whether it's parsed alone or in a batch.
+pub spec fn is_read_from(at: Instant, text: Str) -> Bool {
+  came_from_go(at, text) and has_no_tenth_digit(text)
+}
+
+// Whether Go returned this instant for the text, with nothing of the offset that it was written
+// with.
+spec fn came_from_go(at: Instant, text: Str) -> Bool {
+  any GoTime.parse(asked) returned readings {
+    any i in 0..asked.size {
+      asked[i] == text
+        and readings.get(i) is some(:parsed(unix))
+        and i128(at) == unix.seconds * 1_000_000_000 + unix.nanos
     }
   }
+}
 
-  // Go never had a tenth fractional digit to drop.
-  claim if succeeds and text.bytes.find_where(byte => byte is '.' | ',') is some(mark) {
+// Whether Go would have no tenth fractional digit to drop.
+spec fn has_no_tenth_digit(text: Str) -> Bool {
+  if text.bytes.find_where(byte => byte is '.' | ',') is some(mark) {
     mark + 10 >= text.size or any i in 1..=10 { not text[mark + i].is_digit() }
   }
-
-  from_reading(text, GoTime.parse([text])[0])
 }
 
-// Go runs in another process, and on a busy machine each call waits for that to get a core. So a
-// call takes many texts. It doesn't take them all, so that a bad entry stops the reading early.
-const texts_per_call = 4096
+pub fn parse(text: Str) -> Instant {
+  claim if succeeds { is_read_from(result, text) }
+  claim before GoTime.parse(asked) { asked == [text] }
 
-// Parses a list of texts in order. Use it in place of calling `parse` in a loop.
-pub type Parser { texts: List<Str>, done: Size, batch: List<Reading> }
+  match parse_batch([text])[0] {
+    :accepted(at) => at
+    :refused(problem) => fail problem
+  }
+}
 
-pub fn Parser.new(take texts: List<Str>) -> Parser { Parser { texts, done: 0, batch: [] } }
-
-pub fn Parser.parse_next(edit self, text: Str) -> Instant {
-  require @done < @texts.size and text == @texts[@done]
-
-  place = @done % texts_per_call
-  if place == 0 {
-    @batch = GoTime.parse(@texts[@done..].first_items(texts_per_call))
+// Parses the texts with one call to Go. That runs in another process, and on a busy machine each
+// call waits for it to get a core, so use this in place of calling `parse` in a loop.
+pub fn parse_batch(texts: [Str]) -> List<ParsedTime> {
+  claim result.size == texts.size
+  claim every i, text in texts {
+    if result[i] is :accepted(at) { is_read_from(at, text) }
   }
 
-  @done += 1
-  from_reading(text, @batch[place])
+  if texts.is_empty() { return [] }
+  readings = GoTime.parse(texts)
+  List.filled_by(texts.size, i => from_reading(texts[i], readings[i]))
 }
 
-fn from_reading(text: Str, reading: Reading) -> Instant {
+fn from_reading(text: Str, reading: Reading) -> ParsedTime {
   unix = match reading {
     :parsed(parsed) => parsed
-    :no_offset => fail Problem.no_offset
-    :malformed => fail Problem.malformed
+    :no_offset => return :refused(:no_offset)
+    :malformed => return :refused(:malformed)
   }
 
-  if count_fraction_digits(text) > max_fraction_digits { fail Problem.too_precise }
-  if has_oversized_offset(text) { fail Problem.bad_offset }
-  Instant.of(i128(unix.seconds) * nanos_per_second + unix.nanos) else fail Problem.out_of_range
+  if count_fraction_digits(text) > max_fraction_digits { return :refused(:too_precise) }
+  if has_oversized_offset(text) { return :refused(:bad_offset) }
+
+  nanos = i128(unix.seconds) * nanos_per_second + unix.nanos
+  at = Instant.of(nanos) else return :refused(:out_of_range)
+  :accepted(at)
 }
 
 // Go takes a comma for a decimal point too, and drops the digits after the ninth without an error.

@@ -51,6 +51,15 @@ test "the first and last instants are read, and an offset can't go past them" {
   expect parse("9999-12-31T23:59:59-00:01") fails :out_of_range
 }
 
+test "a batch gets an answer for each text from one call to Go, and an empty one needs no call" {
+  texts: List<Str> = [
+    "1970-01-01T00:00:00", "1970-01-01T01:00:00+01:00", "1970-01-01T00:00:00.0000000001Z",
+  ]
+  expect parse_batch(texts) == [:refused(:no_offset), :accepted(0), :refused(:too_precise)]
+  expect parse_batch([]).is_empty()
+  expect GoTime.parse.calls.size == 1
+}
+
 test "any offset gives the same instant" (nanos: Int, offset: time.Offset) {
   expect parse(Timestamp.from_nanos(nanos).format_with_offset(offset)) == Instant(nanos)
 }

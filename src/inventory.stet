@@ -1,6 +1,6 @@
 // The backup inventory, and how it's read from JSON.
 import json { Json }
-import ./instant { Instant, Time, TimeError }
+import ./instant { Instant, ParsedTime, Time, TimeError, is_read_from }
 import ./lineage { has_descendant_fork }
 
 // A place in the change log, between two changes.
@@ -105,12 +105,35 @@ data BackupEntry {
   bytes: ByteCount,
 }
 
+spec fn have_listed_times(backups: [Backup], entries: [BackupEntry]) -> Bool {
+  backups.size == entries.size
+    and every i, backup in backups { is_read_from(backup.finished_at, entries[i].finished_at) }
+}
+
+spec fn have_listed_fork_times(branches: Map<Text, Branch>, entries: [BranchEntry]) -> Bool {
+  branches.size == entries.size and every entry in entries {
+    if entry.fork is some(listed) {
+      branches.get(entry.id)?.fork is some(fork)
+        and is_read_from(fork.record.at, listed.restored_to)
+    }
+  }
+}
+
 // Unknown fields are refused, since a misspelled "fork" would cut a branch off from its history.
 pub fn Inventory.parse(source: [u8]) -> Inventory {
   claim if succeeds { result.can_be_totaled() }
   claim if succeeds {
     (every snapshot in result.snapshots { is_on_its_branch(snapshot, result.branches) })
       and every log in result.logs { is_on_its_branch(log, result.branches) }
+  }
+
+  // Each entry gets the instant that Go returned for its own text.
+  claim if succeeds {
+    any json.decode_strict<Listing>(_) returned listing {
+      have_listed_fork_times(result.branches, listing.branches)
+        and have_listed_times(result.snapshots, listing.snapshots)
+        and have_listed_times(result.logs, listing.logs)
+    }
   }
 
   listing = json.decode_strict<Listing>(source) catch e {
@@ -137,36 +160,64 @@ fn BadField.in_entry(self, list: Str, index: Int) -> Invalid {
   Invalid { message: "{list}[{index}].{@name}: {@reason}" }
 }
 
-fn read_instant(name: Str, text: Str, edit times: instant.Parser) -> Instant {
-  times.parse_next(text) catch problem {
-    fail BadField { name, reason: "{json.quote(text)} {problem.message}" }
+// Each list is read in batches, with one call to Go for a batch's times. It isn't all one batch, so
+// that a bad entry stops the reading early.
+const entries_per_batch = 4096
+
+// A refused time only fails here, in its field's turn, so that the first bad field is the one
+// named.
+fn read_instant(name: Str, text: Str, time: ParsedTime) -> Instant {
+  match time {
+    :accepted(at) => at
+    :refused(problem) => fail BadField { name, reason: "{json.quote(text)} {problem.message}" }
   }
 }
 
 fn read_branches(entries: [BranchEntry]) -> Map<Text, Branch> {
-  ids = Set.of(entries.map(entry => entry.id))
-  var times = instant.Parser(entries.filter_map(entry => entry.fork?.restored_to[..]))
+  claim if succeeds { have_listed_fork_times(result, entries) }
+
+  ids = Set.of(entries.map(entry => entry.id[..]))
   var branches = Map<Text, Branch>()
-  for index, entry in entries {
-    {
-      if branches.has(entry.id) { fail BadField { name: "id", reason: "is listed twice" } }
-      branches[entry.id] = read_branch(entry, ids, edit times)
-    } catch field {
-      fail field.in_entry("branches", index)
+  for first in 0..entries.size by entries_per_batch {
+    invariant have_listed_fork_times(branches, entries[..first])
+
+    batch = entries[first..].first_items(entries_per_batch)
+    times = parse_fork_times(batch)
+    for i, entry in batch {
+      invariant have_listed_fork_times(branches, entries[..first + i])
+
+      {
+        if branches.has(entry.id) { fail BadField { name: "id", reason: "is listed twice" } }
+        fork = entry.fork.map(listed => read_fork(listed, times[listed.restored_to], ids))
+        branches[entry.id] = Branch { fork }
+      } catch field {
+        fail field.in_entry("branches", first + i)
+      }
     }
   }
 
   branches
 }
 
-fn read_branch(entry: BranchEntry, ids: Set<Text>, edit times: instant.Parser) -> Branch {
-  fork = entry.fork else return Branch { fork: none }
-  if not ids.has(fork.parent) {
+// Not every branch has a fork, so these times are found by their text and not by their index.
+fn parse_fork_times(batch: [BranchEntry]) -> Map<Str, ParsedTime> {
+  claim every text, time in result {
+    if time is :accepted(at) { is_read_from(at, text) }
+  }
+
+  texts = batch.filter_map(entry => entry.fork?.restored_to[..])
+  var times = Map<Str, ParsedTime>()
+  for i, time in instant.parse_batch(texts) { times[texts[i]] = time }
+  times
+}
+
+fn read_fork(entry: ForkEntry, time: ParsedTime, ids: Set<Str>) -> Fork {
+  if not ids.has(entry.parent) {
     fail BadField { name: "fork.parent", reason: "isn't a branch" }
   }
 
-  at = read_instant("fork.restored_to", fork.restored_to, edit times)
-  Branch { fork: Fork { parent: fork.parent, record: Record { at, position: fork.position } } }
+  at = read_instant("fork.restored_to", entry.restored_to, time)
+  Fork { parent: entry.parent, record: Record { at, position: entry.position } }
 }
 
 fn read_backups(
@@ -175,17 +226,29 @@ fn read_backups(
   branches: Map<Text, Branch>,
   default_error: TimeError,
 ) -> List<Backup> {
-  var times = instant.Parser(entries.map(entry => entry.finished_at[..]))
-  var backups = List<Backup>(), seen = Set<(Text, Text)>()
-  for index, entry in entries {
-    {
-      if not seen.add((entry.branch, entry.id)) {
-        fail BadField { name: "id", reason: "is listed twice for its branch" }
-      }
+  claim if succeeds { have_listed_times(result, entries) }
+  claim if succeeds {
+    every backup in result { is_on_its_branch(backup, branches) }
+  }
 
-      backups.push(read_backup(entry, branches, default_error, edit times))
-    } catch field {
-      fail field.in_entry(list, index)
+  var backups = List<Backup>(), seen = Set<(Text, Text)>()
+  for first in 0..entries.size by entries_per_batch {
+    invariant have_listed_times(backups, entries[..first])
+
+    batch = entries[first..].first_items(entries_per_batch)
+    times = instant.parse_batch(batch.map(entry => entry.finished_at[..]))
+    for i, entry in batch {
+      invariant have_listed_times(backups, entries[..first + i])
+
+      {
+        if not seen.add((entry.branch, entry.id)) {
+          fail BadField { name: "id", reason: "is listed twice for its branch" }
+        }
+
+        backups.push(read_backup(entry, times[i], branches, default_error))
+      } catch field {
+        fail field.in_entry(list, first + i)
+      }
     }
   }
 
@@ -194,15 +257,15 @@ fn read_backups(
 
 fn read_backup(
   entry: BackupEntry,
+  time: ParsedTime,
   branches: Map<Text, Branch>,
   default_error: TimeError,
-  edit times: instant.Parser,
 ) -> Backup {
   BackupEntry { id, start, end, bytes, .. } = entry
   branch = branches.get(entry.branch)
     else fail BadField { name: "branch", reason: "isn't a branch" }
 
-  finished_at = read_instant("finished_at", entry.finished_at, edit times)
+  finished_at = read_instant("finished_at", entry.finished_at, time)
   error_ms = entry.time_error_ms else default_error
   if end < start { fail BadField { name: "end", reason: "is before its start" } }
   if branch.fork is some(fork) {
