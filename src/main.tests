@@ -62,6 +62,8 @@ fn summary(result: CommandResult) -> Text {
 const nightly = backup("main/nightly", 0, 0, "02:00:00Z", 5000)
 const first_log = backup("main/a", 0, 100, "09:00:00Z", 10)
 
+// ---- The command line and the exit codes ----
+
 test "one instant gets one plan, whatever its offset" with scenarios {
   target =
     each("2027-01-07T14:00:00Z", "2027-01-08T03:45:00.000+13:45", "2027-01-07T06:00:00-08:00")
@@ -105,6 +107,16 @@ test "a nanosecond past the last log has no later instant" with scenarios {
   })
 }
 
+test "a plan that can't be delivered exits with 3" with scenarios {
+  with_tool(() => {
+    process = start_command("inventory --branch retry --target 2027-01-07T14:00:00Z")
+    process.close_output()
+    expect process.wait_for_exit(1m) == 3
+  })
+}
+
+// ---- Bad input ----
+
 test "bad input exits with 2, and prints no plan" with scenarios {
   target = "--target 2027-01-07T14:00:00"
   with_tool(() => {
@@ -120,13 +132,38 @@ test "bad input exits with 2, and prints no plan" with scenarios {
   })
 }
 
-test "a plan that can't be delivered exits with 3" with scenarios {
+test "an error of over a day exits with 2" with scenarios {
+  log = backup("main/a", 0, 100, "09:00:00Z", 10, error_ms: 86_400_001)
+  input = listing([main_branch], [nightly], [log], error_ms: 1000)
   with_tool(() => {
-    process = start_command("inventory --branch retry --target 2027-01-07T14:00:00Z")
-    process.close_output()
-    expect process.wait_for_exit(1m) == 3
+    expect ask(input, "main", "08:00:00Z")
+      == refused(`the inventory: "logs[0].time_error_ms": must be 0 to 86400000`)
   })
 }
+
+test "of two bad entries, the first is named, though the second has a bad time" with scenarios {
+  logs = [backup("main/a", 100, 0, "09:00:00Z", 10), backup("main/b", 100, 200, "13:00:00", 20)]
+  input = listing([main_branch], [nightly], logs)
+  with_tool(() => {
+    expect ask(input, "main", "13:00:00Z") == refused("logs[0].end: is before its start")
+  })
+}
+
+test "a contradiction exits with 2, and names both entries" with scenarios {
+  logs = [
+    backup("main/wal-0041", 0, 100, "09:00:02Z", 10),
+    backup("main/wal-0042", 100, 200, "09:00:00Z", 20),
+  ]
+
+  message = "the history contradicts itself: it's at position 200 at 2027-01-07T09:00:00Z "
+    + `give or take 1000 ms (log "wal-0042" of branch "main"), but at 100 at `
+    + `2027-01-07T09:00:02Z give or take 1000 ms (log "wal-0041" of branch "main")`
+
+  input = listing([main_branch], [nightly], logs, error_ms: 1000)
+  with_tool(() => { expect ask(input, "main", "08:00:00Z") == refused(message) })
+}
+
+// ---- Times that are a little off ----
 
 test "the example of rounded times does what README.md says" with scenarios {
   with_tool(() => {
@@ -218,6 +255,60 @@ test "logs may be listed on the wrong side of a fork, within their error" with s
   })
 }
 
+// ---- Passing over a suspect snapshot ----
+
+// "main/late" is listed at the position where "retry" left "main", but two hours after it did.
+const late_snapshot = backup("main/late", 100, 100, "11:00:00Z", 4000)
+const retry_log = backup("retry/r", 100, 150, "14:00:00Z", 15)
+const late_plan = "0 planned retry 13:00:00Z 4015, late main 100 11:00:00Z 4000, r retry 100 150 15"
+
+const retry_and_side: List<ListedBranch> = [
+  main_branch,
+  forked("retry", "main", 100, "09:00:00Z"),
+  forked("side", "main", 300, "12:00:00Z"),
+]
+
+test "a restore through a sibling rules out a snapshot, as a direct one does" with scenarios {
+  again = forked("again", each("main", "side"), 200, "10:00:00Z")
+  input = listing(retry_and_side + [again], [late_snapshot], [retry_log])
+  with_tool(() => {
+    expect summary(ask(input, "retry", "13:00:00Z"))
+      == "1 unrecoverable retry 13:00:00Z no_snapshot null null"
+  })
+}
+
+test "a restore counts through several forks, and another snapshot may serve" with scenarios {
+  middle = forked("middle", "side", 250, "11:30:00Z")
+  again = forked("again", "middle", 200, "12:00:00+01:00")
+  input =
+    listing(retry_and_side + [middle, again], [nightly, late_snapshot], [first_log, retry_log])
+  with_tool(() => {
+    expect summary(ask(input, "retry", "13:00:00Z"))
+      == "0 planned retry 13:00:00Z 5025, nightly main 0 02:00:00Z 5000, a main 0 100 10, "
+        + "r retry 100 150 15"
+  })
+}
+
+test "a restore doesn't count past a fork that's earlier than it" with scenarios {
+  middle = forked("middle", "side", 100, "09:30:00Z")
+  again = forked("again", "middle", 200, "10:00:00Z")
+  input =
+    listing(retry_and_side + [middle, again], [nightly, late_snapshot], [first_log, retry_log])
+  with_tool(() => {
+    expect summary(ask(input, "retry", "13:00:00Z")) == late_plan
+  })
+}
+
+test "a snapshot is used if it may have come before a distant restore's instant" with scenarios {
+  middle = forked("middle", "side", 250, "11:30:00Z")
+  again = forked("again", "middle", 200, "12:00:00+01:00")
+  blurred = backup("main/late", 100, 100, "11:00:00Z", 4000, error_ms: 1)
+  input = listing(retry_and_side + [middle, again], [nightly, blurred], [first_log, retry_log])
+  with_tool(() => {
+    expect summary(ask(input, "retry", "13:00:00Z")) == late_plan
+  })
+}
+
 test "a parent's snapshot is used if it may have come before the abandoned log" with scenarios {
   late = backup("main/late", 150, 150, "10:00:06Z", 4000)
   logs = [backup("main/b", 100, 200, "10:00:05Z", 20), backup("retry/r", 150, 250, "12:00:00Z", 7)]
@@ -229,28 +320,7 @@ test "a parent's snapshot is used if it may have come before the abandoned log" 
   })
 }
 
-test "a contradiction exits with 2, and names both entries" with scenarios {
-  logs = [
-    backup("main/wal-0041", 0, 100, "09:00:02Z", 10),
-    backup("main/wal-0042", 100, 200, "09:00:00Z", 20),
-  ]
-
-  message = "the history contradicts itself: it's at position 200 at 2027-01-07T09:00:00Z "
-    + `give or take 1000 ms (log "wal-0042" of branch "main"), but at 100 at `
-    + `2027-01-07T09:00:02Z give or take 1000 ms (log "wal-0041" of branch "main")`
-
-  input = listing([main_branch], [nightly], logs, error_ms: 1000)
-  with_tool(() => { expect ask(input, "main", "08:00:00Z") == refused(message) })
-}
-
-test "an error of over a day exits with 2" with scenarios {
-  log = backup("main/a", 0, 100, "09:00:00Z", 10, error_ms: 86_400_001)
-  input = listing([main_branch], [nightly], [log], error_ms: 1000)
-  with_tool(() => {
-    expect ask(input, "main", "08:00:00Z")
-      == refused(`the inventory: "logs[0].time_error_ms": must be 0 to 86400000`)
-  })
-}
+// ---- Whole seconds ----
 
 test "fractions are offered, unless --whole-seconds moves them outward" with scenarios {
   with_tool(() => {
@@ -347,58 +417,7 @@ test "--whole-seconds takes no value, and doesn't excuse bad input" with scenari
   })
 }
 
-// "main/late" is listed at the position where "retry" left "main", but two hours after it did.
-const late_snapshot = backup("main/late", 100, 100, "11:00:00Z", 4000)
-const retry_log = backup("retry/r", 100, 150, "14:00:00Z", 15)
-
-const retry_and_side: List<ListedBranch> = [
-  main_branch,
-  forked("retry", "main", 100, "09:00:00Z"),
-  forked("side", "main", 300, "12:00:00Z"),
-]
-
-test "a restore through a sibling rules out a snapshot, as a direct one does" with scenarios {
-  again = forked("again", each("main", "side"), 200, "10:00:00Z")
-  input = listing(retry_and_side + [again], [late_snapshot], [retry_log])
-  with_tool(() => {
-    expect summary(ask(input, "retry", "13:00:00Z"))
-      == "1 unrecoverable retry 13:00:00Z no_snapshot null null"
-  })
-}
-
-test "a restore counts through several forks, and another snapshot may serve" with scenarios {
-  middle = forked("middle", "side", 250, "11:30:00Z")
-  again = forked("again", "middle", 200, "12:00:00+01:00")
-  input =
-    listing(retry_and_side + [middle, again], [nightly, late_snapshot], [first_log, retry_log])
-  with_tool(() => {
-    expect summary(ask(input, "retry", "13:00:00Z"))
-      == "0 planned retry 13:00:00Z 5025, nightly main 0 02:00:00Z 5000, a main 0 100 10, "
-        + "r retry 100 150 15"
-  })
-}
-
-const late_plan = "0 planned retry 13:00:00Z 4015, late main 100 11:00:00Z 4000, r retry 100 150 15"
-
-test "a snapshot is used if it may have come before a distant restore's instant" with scenarios {
-  middle = forked("middle", "side", 250, "11:30:00Z")
-  again = forked("again", "middle", 200, "12:00:00+01:00")
-  blurred = backup("main/late", 100, 100, "11:00:00Z", 4000, error_ms: 1)
-  input = listing(retry_and_side + [middle, again], [nightly, blurred], [first_log, retry_log])
-  with_tool(() => {
-    expect summary(ask(input, "retry", "13:00:00Z")) == late_plan
-  })
-}
-
-test "a restore doesn't count past a fork that's earlier than it" with scenarios {
-  middle = forked("middle", "side", 100, "09:30:00Z")
-  again = forked("again", "middle", 200, "10:00:00Z")
-  input =
-    listing(retry_and_side + [middle, again], [nightly, late_snapshot], [first_log, retry_log])
-  with_tool(() => {
-    expect summary(ask(input, "retry", "13:00:00Z")) == late_plan
-  })
-}
+// ---- Calls to Go ----
 
 type EntryCount = Int where 1 <= it <= 200
 
@@ -426,13 +445,7 @@ test "a thousand more entries cost at most one more call to Go" with scenarios {
   with_tool(() => expect_few_calls(10_000, 10_000, 10_000))
 }
 
-test "of two bad entries, the first is named, though the second has a bad time" with scenarios {
-  logs = [backup("main/a", 100, 0, "09:00:00Z", 10), backup("main/b", 100, 200, "13:00:00", 20)]
-  input = listing([main_branch], [nightly], logs)
-  with_tool(() => {
-    expect ask(input, "main", "13:00:00Z") == refused("logs[0].end: is before its start")
-  })
-}
+// ---- The limits that README.md gives, where the inventory can't settle the answer ----
 
 test "a fork listed with the instant that it asked for shortens its parent's plan" with scenarios {
   logs = [first_log, backup("main/b", 100, 200, "13:00:00Z", 20)]
