@@ -1,5 +1,5 @@
 // These tests run the real main on a simulated machine.
-import server/scenarios { CommandResult, run_command, start_command }
+import server/scenarios { CommandResult, run_command, start_command, write_file }
 import ./go_time { GoTime }
 import ./listing { ListedBackup, ListedBranch, ListedFork, listing, main_branch }
 
@@ -115,6 +115,89 @@ test "a plan that can't be delivered exits with 3" with scenarios {
   })
 }
 
+// ---- Choosing a plan ----
+
+test "an older snapshot and a bundle win if they read fewer bytes" with scenarios {
+  snapshots = [
+    backup("main/nightly", 20, 40, "02:00:00Z", 5000),
+    backup("main/morning", 200, 200, "10:30:00Z", 5026),
+  ]
+
+  logs = [
+    first_log,
+    backup("main/b", 100, 200, "10:00:00Z", 20),
+    backup("main/bundle", 0, 200, "10:00:00Z", 25),
+    backup("main/c", 150, 300, "12:00:00Z", 30),
+  ]
+
+  with_tool(() => {
+    write_file("backups/inventory.json", listing([main_branch], snapshots, logs))
+    result = run_command("backups/inventory.json --branch main --target 2027-01-07T11:00:00Z")
+    expect summary(result)
+      == "0 planned main 11:00:00Z 5055, nightly main 20 02:00:00Z 5000, bundle main 20 200 25, "
+        + "c main 200 300 30"
+  })
+}
+
+test "of two plans that read as many bytes, the later snapshot's wins" with scenarios {
+  morning = backup("main/morning", 100, 100, "09:30:00Z", 5010)
+  logs = [first_log, backup("main/b", 100, 200, "12:00:00Z", 20)]
+  input = listing([main_branch], [morning, nightly], logs)
+  with_tool(() => {
+    expect summary(ask(input, "main", "11:00:00Z"))
+      == "0 planned main 11:00:00Z 5030, morning main 100 09:30:00Z 5010, b main 100 200 20"
+  })
+}
+
+test "a restore to before its parent's fork uses none of the parent's backups" with scenarios {
+  branches = [
+    main_branch,
+    forked("retry", "main", 200, "10:00:00Z"),
+    forked("again", "retry", 50, "08:00:00Z"),
+  ]
+
+  snapshots = [
+    nightly,
+    backup("main/morning", 100, 100, "09:00:00Z", 1),
+    backup("retry/fresh", 200, 200, "11:00:00Z", 1),
+  ]
+
+  logs = [
+    first_log,
+    backup("main/b", 100, 200, "10:00:00Z", 20),
+    backup("retry/r", 200, 300, "12:00:00Z", 3),
+    backup("again/g", 50, 300, "15:00:00Z", 70),
+  ]
+
+  input = listing(branches, snapshots, logs)
+  with_tool(() => {
+    expect summary(ask(input, "again", "14:00:00Z"))
+      == "0 planned again 14:00:00Z 5080, nightly main 0 02:00:00Z 5000, a main 0 50 10, "
+        + "g again 50 300 70"
+  })
+}
+
+test "neither a child's snapshot nor an abandoned log fills a gap" with scenarios {
+  branches = [
+    main_branch,
+    forked("retry", "main", 100, "09:00:00Z"),
+    forked("child", "retry", 200, "14:00:00Z"),
+  ]
+
+  snapshots = [nightly, backup("child/fresh", 200, 200, "14:30:00Z", 1)]
+  logs = [
+    backup("main/a", 0, 200, "10:00:00Z", 10),
+    backup("retry/r", 150, 200, "14:00:00Z", 5),
+    backup("retry/idle", 200, 200, "16:00:00Z", 0),
+  ]
+
+  input = listing(branches, snapshots, logs)
+  with_tool(() => {
+    expect summary(ask(input, "retry", "15:00:00Z"))
+      == "1 unrecoverable retry 15:00:00Z log_gap 09:00:00Z null"
+  })
+}
+
 // ---- Bad input ----
 
 test "bad input exits with 2, and prints no plan" with scenarios {
@@ -161,6 +244,29 @@ test "a contradiction exits with 2, and names both entries" with scenarios {
 
   input = listing([main_branch], [nightly], logs, error_ms: 1000)
   with_tool(() => { expect ask(input, "main", "08:00:00Z") == refused(message) })
+}
+
+test "two forks that contradict each other are both named" with scenarios {
+  branches = [
+    main_branch,
+    forked("retry", "main", 100, "10:00:00Z"),
+    forked("odd", "retry", 101, "09:00:00Z"),
+  ]
+
+  message = "the history contradicts itself: it's at position 101 at 2027-01-07T09:00:00Z "
+    + `(the fork of branch "odd"), but at 100 at 2027-01-07T10:00:00Z (the fork of branch "retry")`
+
+  input = listing(branches, [nightly], [backup("main/a", 0, 50, "08:00:00Z", 10)])
+  with_tool(() => { expect ask(input, "odd", "07:00:00Z") == refused(message) })
+}
+
+test "an unrelated circle of forks, a one-digit hour and a comma are accepted" with scenarios {
+  branches = [main_branch, forked("x", "y", 0, "03:00:00Z"), forked("y", "x", 0, "03:00:00Z")]
+  input = listing(branches, [nightly], [first_log])
+  with_tool(() => {
+    expect summary(ask(input, "main", "9:30:00,5+01:00"))
+      == "0 planned main 08:30:00.5Z 5010, nightly main 0 02:00:00Z 5000, a main 0 100 10"
+  })
 }
 
 // ---- Times that are a little off ----
@@ -457,6 +563,25 @@ test "a fork listed with the instant that it asked for shortens its parent's pla
     expect summary(ask(as_reached, "main", "11:00:00Z"))
       == "0 planned main 11:00:00Z 5030, nightly main 0 02:00:00Z 5000, a main 0 100 10, "
         + "b main 100 200 20"
+  })
+}
+
+test "a fork listed too low stops its branch, but a child uses its snapshot" with scenarios {
+  branches = [
+    main_branch,
+    forked("side", "main", 100, "12:00:00Z"),
+    forked("retry", "side", 100, "09:00:00Z"),
+    forked("again", "main", 200, "10:00:00Z"),
+  ]
+
+  message = "the history contradicts itself: it's at position 200 at 2027-01-07T10:00:00Z "
+    + `(the fork of branch "again"), but at 100 at 2027-01-07T12:00:00Z (the fork of branch "side")`
+
+  input = listing(branches, [backup("side/fresh", 100, 100, "12:30:00Z", 4000)], [retry_log])
+  with_tool(() => {
+    expect ask(input, "side", "12:30:00Z") == refused(message)
+    expect summary(ask(input, "retry", "13:00:00Z"))
+      == "0 planned retry 13:00:00Z 4015, fresh side 100 12:30:00Z 4000, r retry 100 150 15"
   })
 }
 
