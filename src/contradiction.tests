@@ -1,7 +1,6 @@
 import random
 import ./instant { Instant }
-import ./inventory { Branch }
-import ./samples { backup, forked, forked_inventory, history_of, root }
+import ./samples { add_branch, backup, forked, forked_inventory, history_of, root }
 
 // Returns the entries that the refusal names, which it puts in parentheses.
 fn named(inventory: Inventory, branch: Str) -> List<Text> {
@@ -12,8 +11,6 @@ fn named(inventory: Inventory, branch: Str) -> List<Text> {
   []
 }
 
-fn Inventory.add_branch(edit self, entry: (Text, Branch)) { @branches[entry.0] = entry.1 }
-
 test "a log and a snapshot are named by their kind, id and branch" {
   var inventory = forked_inventory()
   inventory.snapshots.push(backup("retry/s", 300, 300, at: 61))
@@ -23,22 +20,22 @@ test "a log and a snapshot are named by their kind, id and branch" {
 
 test "a fork is named by the branch that it made" {
   var inventory = forked_inventory()
-  inventory.add_branch(forked("odd", "main", 249, at: 25))
+  add_branch(edit inventory, forked("odd", "main", 249, at: 25))
   expect named(inventory, each("main", "odd", "retry"))
     == [`the fork of branch "retry"`, `the fork of branch "odd"`]
 }
 
 test "an ancestor's fork is named if it's in the history only by its position" {
   var inventory = forked_inventory()
-  inventory.add_branch(forked("odd", "retry", 251, at: 24))
+  add_branch(edit inventory, forked("odd", "retry", 251, at: 24))
   expect named(inventory, "odd") == [`the fork of branch "odd"`, `the fork of branch "retry"`]
 }
 
 test "an entry from outside the history isn't named, though it says the same" {
   var inventory = forked_inventory()
-  inventory.add_branch(forked("odd", "main", 199, at: 21))
-  inventory.add_branch(root("a"))
-  inventory.add_branch(forked("b", "a", 199, at: 21))
+  add_branch(edit inventory, forked("odd", "main", 199, at: 21))
+  add_branch(edit inventory, root("a"))
+  add_branch(edit inventory, forked("b", "a", 199, at: 21))
   inventory.logs.push(backup("a/a", 0, 200, at: 20))
   expect named(inventory, "main") == [`log "main/a" of branch "main"`, `the fork of branch "odd"`]
 }
@@ -48,7 +45,7 @@ test "the inventory's order doesn't decide which pair is named" (seed: u64) {
   for id in 0..4 {
     inventory.logs.push(backup("main/{id}", 0, rng.below(3), at: Instant(20 + rng.below(2))))
     inventory.snapshots.push(backup("main/{id}", 0, rng.below(3), at: Instant(20 + rng.below(2))))
-    inventory.add_branch(forked("{id}", "main", rng.below(3), at: Instant(20 + rng.below(2))))
+    add_branch(edit inventory, forked("{id}", "main", rng.below(3), at: Instant(20 + rng.below(2))))
   }
 
   expected = named(inventory, "main")

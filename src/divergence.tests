@@ -1,9 +1,45 @@
-// Draws families of restores around one snapshot whose position may be wrong, which the worlds
-// never have, and compares each branch's use of it with a slow model.
+// Tests when a snapshot is passed over as suspect.
 import random
 import ./instant { Instant }
 import ./restore
-import ./samples { backup, forked, ms, off_by, root }
+import ./samples { add_branch, backup, forked, forked_inventory, inventory_of, ms, off_by, root }
+
+// "main/late" is listed at the fork's position, but "main/b" shows that "main" had left it by then.
+test "a snapshot isn't used once its branch had made an abandoned change" {
+  var inventory = forked_inventory()
+  inventory.snapshots.push(backup("main/late", 250, 250, at: 45, bytes: 1))
+  expect restore.decide(inventory, "retry", 50) is :planned(found)
+    and found.snapshot.id == "main/early"
+}
+
+test "a snapshot from after the fork is used if its branch was idle until then" {
+  var inventory = forked_inventory()
+  inventory.snapshots = [backup("main/late", 250, 250, at: 29)]
+  expect restore.decide(inventory, "retry", 50) is :planned(found)
+    and found.snapshot.id == "main/late"
+}
+
+test "a restore from a branch shows that it had made an abandoned change too" {
+  var inventory = forked_inventory()
+  inventory.snapshots = [backup("main/late", 250, 250, at: 29)]
+  add_branch(edit inventory, forked("sibling", "main", 251, at: each(26, 29)))
+  expect restore.decide(inventory, "retry", 50) is :unrecoverable(:no_snapshot, _)
+}
+
+test "a snapshot is passed over only if an abandoned change surely came first" {
+  var inventory = forked_inventory()
+  inventory.snapshots = [off_by(3, backup("main/late", 250, 250, at: ms(15)))]
+  inventory.logs.push(backup("retry/idle", 350, 350, at: ms(100)))
+  inventory.logs.retain(log => log.branch == "retry")
+  inventory.logs.insert(0, off_by(2, backup("main/abandoned", 250, 251, at: ms(10))))
+  expect restore.decide(inventory, "retry", ms(50)) is :unrecoverable(:no_snapshot, _)
+
+  inventory.logs[0].finished_at = ms(10, nanos: 1)
+  expect restore.decide(inventory, "retry", ms(50)) is :planned(_)
+}
+
+// The rest draws families of restores around one snapshot whose position may be wrong, which a
+// simulated world never has, and compares each branch's use of it with a slow model.
 
 // Most entries agree that a change was made every other millisecond, so few branches are refused.
 fn draw_record(edit rng: random.Rng) -> Record {
@@ -27,7 +63,7 @@ fn draw_family(edit rng: random.Rng) -> Inventory {
     rng.below(2),
     backup("b{rng.below(3)}/a", record.position, record.position, record.at),
   )
-  Inventory { branches: Map.of_pairs(branches), snapshots: [snapshot], logs: [log] }
+  inventory_of(branches, snapshots: [snapshot], logs: [log])
 }
 
 // The forks on the way up from a branch to this ancestor, or none if it isn't one.

@@ -1,4 +1,6 @@
-import ./samples { backup, forked, forked_inventory, history_of, ms, off_by, root }
+import ./samples {
+  add_branch, backup, forked, forked_inventory, history_of, inventory_of, ms, off_by, root,
+}
 
 fn History.span_texts(self) -> List<Text> {
   @spans.map(span => "{span.id} {span.start}-{span.end}")
@@ -50,21 +52,16 @@ test "two positions at one instant are refused" {
 
 test "a fork that contradicts its parent is refused, but only in histories that have its instant" {
   var inventory = forked_inventory()
-  (id, branch) = forked("odd", "main", each(150, 350), at: 35)
-  inventory.branches[id] = branch
+  add_branch(edit inventory, forked("odd", "main", each(150, 350), at: 35))
   inventory.logs.push(backup("main/e", 300, 360, at: 34))
   expect history_of(inventory, each("odd", "main")) fails Invalid { .. }
   expect history_of(inventory, "retry").spans.size == 3
 }
 
-// "retry" went back to position 200 of "main", at 20 ms.
-fn inventory_with(logs: [Backup]) -> Inventory {
-  branches = Map.of_pairs([root("main"), forked("retry", "main", 200, at: ms(20))])
-  Inventory { branches, snapshots: [], logs }
-}
+const forked_at_20_ms = [root("main"), forked("retry", "main", 200, at: ms(20))]
 
 test "an instant is covered by the lowest record that surely isn't before it" {
-  inventory = inventory_with([
+  inventory = inventory_of(forked_at_20_ms, logs: [
     off_by(1, backup("main/a", 0, 100, at: ms(10))),
     off_by(5, backup("main/b", 100, 150, at: ms(8))),
     off_by(2, backup("main/c", 150, 170, at: ms(15))),
@@ -78,7 +75,7 @@ test "an instant is covered by the lowest record that surely isn't before it" {
 }
 
 test "two records contradict each other only if the higher one surely isn't later" {
-  var inventory = inventory_with([
+  var inventory = inventory_of(forked_at_20_ms, logs: [
     off_by(1, backup("main/a", 0, 100, at: ms(10))),
     off_by(9, backup("main/between", 100, 120, at: ms(8))),
     off_by(2, backup("main/b", 120, 150, at: ms(7))),
@@ -95,7 +92,8 @@ test "two records contradict each other only if the higher one surely isn't late
 }
 
 test "a parent's backup is a record if it surely finished by the fork" {
-  var inventory = inventory_with([off_by(3, backup("main/a", 0, 201, at: ms(17)))])
+  var inventory =
+    inventory_of(forked_at_20_ms, logs: [off_by(3, backup("main/a", 0, 201, at: ms(17)))])
   expect history_of(inventory, "retry") fails Invalid { .. }
 
   // Once it isn't a record, it can't contradict the child's own either.
@@ -105,7 +103,8 @@ test "a parent's backup is a record if it surely finished by the fork" {
 }
 
 test "a parent's backup is a record if it ends below the fork, even if it's listed after it" {
-  var inventory = inventory_with([off_by(3, backup("main/a", 0, 199, at: ms(22)))])
+  var inventory =
+    inventory_of(forked_at_20_ms, logs: [off_by(3, backup("main/a", 0, 199, at: ms(22)))])
   expect history_of(inventory, "retry").position_covering(ms(19)) == 199
 
   inventory.logs[0].finished_at = ms(23)

@@ -1,6 +1,6 @@
 import ./instant
 import ./inventory { Inventory }
-import ./samples { backup, forked_inventory, history_of, ms, root }
+import ./samples { backup, forked_inventory, history_of, inventory_of, ms, root }
 
 fn nearest_on(
   inventory: Inventory,
@@ -41,7 +41,7 @@ test "without logs, only a snapshot of an idle database can be restored" {
 
 // Only these stretches can be restored, each from a first instant to a last, and in order.
 fn restorable_in(stretches: [(Instant, Instant)]) -> Inventory {
-  var inventory = Inventory { branches: Map.of_pairs([root("main")]), snapshots: [], logs: [] }
+  var inventory = inventory_of([root("main")])
   for n, (first, last) in stretches {
     inventory.snapshots.push(backup("main/{n}", n, n, at: first))
     inventory.logs.push(backup("main/{n}", n, n, at: last))

@@ -1,5 +1,5 @@
 import random
-import ./samples { backup, forked, forked_inventory, ms, off_by, root }
+import ./samples { add_branch, backup, forked, forked_inventory, inventory_of, ms, off_by, root }
 
 test "a plan may read as many bytes as an inventory can list" {
   var inventory = forked_inventory()
@@ -38,8 +38,7 @@ test "the inventory's order doesn't break a tie" (seed: u64) {
 // A second restore, of this parent, shows that "main" made no change from 20 to 22.
 fn twice_forked_inventory(parent: Str) -> Inventory {
   var inventory = forked_inventory()
-  (id, branch) = forked("again", parent, 200, at: 22)
-  inventory.branches[id] = branch
+  add_branch(edit inventory, forked("again", parent, 200, at: 22))
   inventory
 }
 
@@ -56,36 +55,16 @@ test "an instant that a restore went back to doesn't need the log after it" {
   expect decide(inventory, "main", 23) is :unrecoverable(_, offered) and offered.before == 22
 }
 
-// "main/late" is listed at the fork's position, but "main/b" shows that "main" had left it by then.
-test "a snapshot isn't used once its branch had made an abandoned change" {
+// "retry" is known to stay at 350 until 100 ms.
+fn idle_inventory() -> Inventory {
   var inventory = forked_inventory()
-  inventory.snapshots.push(backup("main/late", 250, 250, at: 45, bytes: 1))
-  expect decide(inventory, "retry", 50) is :planned(found) and found.snapshot.id == "main/early"
-}
-
-test "a snapshot from after the fork is used if its branch was idle until then" {
-  var inventory = forked_inventory()
-  inventory.snapshots = [backup("main/late", 250, 250, at: 29)]
-  expect decide(inventory, "retry", 50) is :planned(found) and found.snapshot.id == "main/late"
-}
-
-test "a restore from a branch shows that it had made an abandoned change too" {
-  var inventory = forked_inventory()
-  inventory.snapshots = [backup("main/late", 250, 250, at: 29)]
-  (id, branch) = forked("sibling", "main", 251, at: each(26, 29))
-  inventory.branches[id] = branch
-  expect decide(inventory, "retry", 50) is :unrecoverable(:no_snapshot, _)
-}
-
-// "retry" has these snapshots alone, and is known to be at 350 until 100 ms.
-fn inventory_with(snapshots: [Backup]) -> Inventory {
-  var inventory = Inventory { ..forked_inventory(), snapshots }
   inventory.logs.push(backup("retry/idle", 350, 350, at: ms(100)))
   inventory
 }
 
 test "a snapshot can be used from its latest on" {
-  inventory = inventory_with([off_by(5, backup("retry/s", 350, 350, at: ms(20)))])
+  var inventory = idle_inventory()
+  inventory.snapshots = [off_by(5, backup("retry/s", 350, 350, at: ms(20)))]
   expect decide(inventory, "retry", ms(25)) is :planned(_)
   expect decide(inventory, "retry", ms(25, nanos: -1))
     == :unrecoverable(:no_snapshot, Nearest { before: none, after: ms(25) })
@@ -93,22 +72,13 @@ test "a snapshot can be used from its latest on" {
 
 test "the listed time breaks a tie, and not the earliest or the latest" {
   (first_error, second_error) = each((9, 0), (0, 9))
-  inventory = inventory_with([
+  var inventory = idle_inventory()
+  inventory.snapshots = [
     off_by(first_error, backup("retry/b", 350, 350, at: ms(20))),
     off_by(second_error, backup("retry/a", 350, 350, at: ms(21))),
-  ])
+  ]
 
   expect decide(inventory, "retry", ms(50)) is :planned(found) and found.snapshot.id == "retry/a"
-}
-
-test "a snapshot is passed over only if an abandoned change surely came first" {
-  var inventory = inventory_with([off_by(3, backup("main/late", 250, 250, at: ms(15)))])
-  inventory.logs.retain(log => log.branch == "retry")
-  inventory.logs.insert(0, off_by(2, backup("main/abandoned", 250, 251, at: ms(10))))
-  expect decide(inventory, "retry", ms(50)) is :unrecoverable(:no_snapshot, _)
-
-  inventory.logs[0].finished_at = ms(10, nanos: 1)
-  expect decide(inventory, "retry", ms(50)) is :planned(_)
 }
 
 const day_ms = 86_400_000
@@ -124,7 +94,7 @@ test "a branch's own record counts, even at the last position and with a latest 
 test "no instant outside the years 0 to 9999 is offered" {
   at = each(instant.parse("0000-01-01T00:00:00Z"), instant.end_of_9999)
   snapshot = off_by(day_ms, backup("main/s", 0, 0, at))
-  inventory = Inventory { branches: Map.of_pairs([root("main")]), snapshots: [snapshot], logs: [] }
+  inventory = inventory_of([root("main")], snapshots: [snapshot])
   expect decide(inventory, "main", at)
     == :unrecoverable(:no_snapshot, Nearest { before: none, after: none })
 }

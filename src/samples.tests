@@ -19,10 +19,22 @@ pub fn ms(count: Int, nanos: Int = 0) -> Instant { Instant(i128(count) * 1_000_0
 
 pub fn off_by(error_ms: TimeError, exact: Backup) -> Backup { Backup { ..exact, error_ms } }
 
+pub fn inventory_of(
+  branches: [(Text, Branch)],
+  snapshots: [Backup] = [],
+  logs: [Backup] = [],
+) -> Inventory {
+  Inventory { branches: Map.of_pairs(branches), snapshots, logs }
+}
+
+pub fn add_branch(edit inventory: Inventory, entry: (Text, Branch)) {
+  inventory.branches[entry.0] = entry.1
+}
+
 // At 25, "main" was at 250. It ran on until 40, and was then restored to 25 as "retry".
 pub fn forked_inventory() -> Inventory {
-  Inventory {
-    branches: Map.of_pairs([root("main"), forked("retry", "main", 250, at: 25)]),
+  inventory_of(
+    [root("main"), forked("retry", "main", 250, at: 25)],
     snapshots: [
       backup("main/early", 90, 100, at: 10, bytes: 1000),
       backup("main/straddling", 240, 260, at: 26, bytes: 500),
@@ -33,7 +45,7 @@ pub fn forked_inventory() -> Inventory {
       backup("main/c", 300, 400, at: 40),
       backup("retry/d", 250, 350, at: 60, bytes: 70),
     ],
-  }
+  )
 }
 
 pub fn history_of(inventory: Inventory, branch: Str) -> History {
