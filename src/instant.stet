@@ -27,7 +27,7 @@ pub type Instant = Time where first_nano <= i128(it) <= last_nano
 pub const end_of_9999 = Instant(last_nano)
 
 // A bound that leaves nothing out, not even a backup at the end of 9999 with the largest error.
-pub const no_time_limit = Time(last_nano + margin)
+pub const no_time_limit = Time(i128(end_of_9999) + margin)
 
 pub fn earliest(listed: Instant, error: TimeError) -> Time {
   claim i128(result) == i128(listed) - error * 1_000_000
