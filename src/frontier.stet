@@ -3,7 +3,7 @@
 // those that add nothing to a lower one, so that the rest are in both orders, and can be searched
 // by either.
 import ./instant { Time }
-import ./inventory { Record, Position }
+import ./inventory { Position, Record }
 
 pub spec fn is_frontier_of(frontier: [Record], records: [Record]) -> Bool {
   is_rising(frontier)

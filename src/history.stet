@@ -6,7 +6,7 @@ import ./contradiction { all_agree, is_consistent }
 import ./divergence { forks_agree, has_diverged, was_past_cutoff }
 import ./frontier { find_frontier, is_frontier_of, last_time_within, lowest_from }
 import ./instant { Instant, Time }
-import ./inventory { Backup, ByteCount, Invalid, Inventory, Record, Position }
+import ./inventory { Backup, ByteCount, Invalid, Inventory, Position, Record }
 import ./lineage { Cutoffs, is_lineage, keeps_instant, keeps_position }
 import ./records { are_gathered, kept_forks, kept_records }
 import ./relatives { SharedPasts, are_shared_pasts, find_shared_pasts, is_shared_fork }

@@ -164,8 +164,7 @@ fn BadField.in_entry(self, list: Str, index: Int) -> Invalid {
 // that a bad entry stops the reading early.
 const entries_per_batch = 4096
 
-// A refused time only fails here, in its field's turn, so that the first bad field is the one
-// named.
+// A refused time only fails here, in its field's turn, so that the first bad field is named.
 fn read_instant(name: Str, text: Str, time: ParsedTime) -> Instant {
   match time {
     :accepted(at) => at
@@ -179,6 +178,7 @@ fn read_branches(entries: [BranchEntry]) -> Map<Text, Branch> {
   ids = Set.of(entries.map(entry => entry.id[..]))
   var branches = Map<Text, Branch>()
   for first in 0..entries.size by entries_per_batch {
+    // Each entry of the earlier batches got its own time.
     invariant have_listed_fork_times(branches, entries[..first])
 
     batch = entries[first..].first_items(entries_per_batch)
@@ -233,6 +233,7 @@ fn read_backups(
 
   var backups = List<Backup>(), seen = Set<(Text, Text)>()
   for first in 0..entries.size by entries_per_batch {
+    // Each entry of the earlier batches got its own time.
     invariant have_listed_times(backups, entries[..first])
 
     batch = entries[first..].first_items(entries_per_batch)

@@ -3,7 +3,7 @@ part proofs/lineage
 
 import json
 import ./instant { Time }
-import ./inventory { Branch, Invalid, Record, Position }
+import ./inventory { Branch, Invalid, Position, Record }
 
 // The time and the position after which a branch's changes were abandoned.
 pub data Cutoff { at: Time, position: Position }

@@ -4,7 +4,7 @@ part proofs/restore
 import ./contradiction
 import ./history { History, Span }
 import ./instant { Instant, Precision, Time }
-import ./inventory { Backup, Inventory, Record, Position }
+import ./inventory { Backup, Inventory, Position, Record }
 import ./lineage { Cutoffs }
 import ./nearest { Nearest, are_nearest }
 import ./plan { Obstacle, Plan, is_no_worse }

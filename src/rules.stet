@@ -3,7 +3,7 @@
 import ./contradiction { agree }
 import ./history { Span }
 import ./instant { Instant, Time }
-import ./inventory { Backup, Inventory, Record, Position, has_own_fork }
+import ./inventory { Backup, Inventory, Position, Record, has_own_fork }
 import ./lineage { has_root, inherits_instant, inherits_position, shares_instant }
 import ./routes { end_of }
 

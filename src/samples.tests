@@ -1,7 +1,7 @@
 // Short ways to write an inventory in a test. Times are nanoseconds since 1970.
 import ./history { History }
 import ./instant { Instant, TimeError }
-import ./inventory { Backup, Branch, Fork, Inventory, Record, Position }
+import ./inventory { Backup, Branch, Fork, Inventory, Position, Record }
 import ./lineage
 
 pub fn root(id: Str) -> (Text, Branch) { (id, Branch { fork: none }) }
